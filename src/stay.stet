@@ -1,0 +1,21 @@
+// What the traveler asks for: one room, for one party and one run of nights.
+import time
+import ./money { Currency }
+
+pub type ChildAge = Int where 0 <= it <= 17
+pub type Adults = u16 where it >= 1
+
+pub data Stay {
+  city: Text,
+  check_in: time.Date,
+  check_out: time.Date,
+  adults: Adults,
+  child_ages: List<ChildAge>,
+  currency: Currency,
+} where check_in.day_number() < check_out.day_number()
+
+pub fn Stay.nights(self) -> Int {
+  claim result >= 1
+
+  @check_out.day_number() - @check_in.day_number()
+}
