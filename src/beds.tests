@@ -1,0 +1,39 @@
+fn reading(description: Str) -> Text { describe(read(description) else return "unclear") }
+
+test "the same beds read the same, however they're worded" {
+  expect reading(each("1 king bed", "King", "one King-size bed", "1x KNG", " a king ")) == "1 king"
+  expect reading(each("2 twin beds", "Two singles", "2 x SGL", "1 single + 1 single")) == "2 single"
+  expect reading(each("1 double bed and a sofa bed", "Sofabed, DBL", "1 full & 1 sofa-bed"))
+    == "1 double + 1 sofa"
+}
+
+test "a king, a queen and a double are different beds" {
+  expect ["king", "queen", "double"].map(reading) == ["1 king", "1 queen", "1 double"]
+}
+
+test "a choice, a hedge, a missing number or an unknown word is unclear" {
+  description = each(
+    "",
+    " , ",
+    "1 king or 2 singles",
+    "king/twin",
+    "1 king on request",
+    "1 king bed (subject to availability)",
+    "twin",
+    "twin beds",
+    "singles",
+    "1-2 singles",
+    "0 kings",
+    "2 beds",
+    "1 large bed",
+    "1 king and",
+    "1 king and 1 futon",
+    "1 california king",
+    "no sofa bed",
+  )
+  expect read(description) is none
+}
+
+test "any text can be read, and what's understood reads back the same" (description: Text) {
+  if read(description) is some(beds) { expect read(describe(beds)) == beds }
+}
