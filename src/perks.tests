@@ -1,0 +1,16 @@
+test "a meal plan's code and its name include the same meals" {
+  expect read([each("RO", "Room only", "")]) == []
+  expect read([each("BB", "Breakfast included", "free  breakfast")]) == [:breakfast]
+  expect read([each("HB", "Half-board")]) == [:breakfast, :dinner]
+  expect read([each("FB", "Full Board")]) == [:breakfast, :lunch, :dinner]
+  expect read([each("AI", "All-inclusive")]) == [:breakfast, :lunch, :dinner, :drinks]
+}
+
+test "extras join the meals, and nothing is listed twice" {
+  expect read(["BB", "Free Wi-Fi", "breakfast", "wifi", "parking"]) == [:breakfast, :wifi, :parking]
+}
+
+test "wording that isn't understood is kept, and isn't taken for a meal" {
+  expect read(["Breakfast for 1"]) == [:other("breakfast for 1")]
+  expect read(["Breakfast not included"]) == [:other("breakfast not included")]
+}
