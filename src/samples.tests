@@ -2,6 +2,9 @@
 import time
 import ./cancellation { Policy, Step }
 import ./money { Cents }
+import ./offer { Hotel, Offer }
+import ./price { Price }
+import ./room { Room }
 import ./stay { ChildAge, Stay }
 
 pub fn date(text: Str) -> time.Date { time.Date.parse(text) else panic("a test's date is valid") }
@@ -23,4 +26,17 @@ pub fn day(number: Int) -> Moment { date("2027-03-01").start_of_day() + 24h * nu
 // Each pair is a day and the penalty from that day on.
 pub fn policy(steps: [(Int, Cents)]) -> Policy {
   Policy { steps: steps.map(((number, penalty)) => Step { from: day(number), penalty }) }
+}
+
+// A king room with nothing included, which is free to cancel.
+pub fn king(id: Str, total: Cents) -> Offer {
+  Offer {
+    supplier: :atlas,
+    id,
+    hotel: Hotel { code: "H1", name: "Miramar" },
+    room: Room("Deluxe", "1 king"),
+    perks: [],
+    price: Price { total, at_hotel: 0 },
+    policy: policy([]),
+  }
 }

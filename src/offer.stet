@@ -1,0 +1,44 @@
+// An offer in the one form that both suppliers' are put into, and when one makes another needless.
+import ./cancellation { Policy }
+import ./perks { Perk }
+import ./price { Price }
+import ./room { Room }
+
+pub table Supplier | title: Str {
+  atlas            | "Atlas"
+  borealis         | "Borealis"
+}
+
+// Both suppliers give a hotel the same code, though not always the same name.
+pub data Hotel { code: Text, name: Text }
+
+pub data Offer {
+  supplier: Supplier,
+  id: Text,
+  hotel: Hotel,
+  room: Room,
+  perks: List<Perk>,
+  price: Price,
+  policy: Policy,
+}
+
+// Whether this offer is at least as good as `other` in every respect.
+pub fn Offer.covers(self, other: Offer, now: Moment) -> Bool {
+  claim result == is_as_good(self, other, now)
+
+  @price.total <= other.price.total
+    and @room.is_same_as(other.room)
+    and @hotel.code == other.hotel.code
+    and other.perks.all(perk => @perks.has(perk))
+    and @policy.is_never_costlier(other.policy, now)
+}
+
+// The spec's rule, for claims.
+pub spec fn is_as_good(offer: Offer, other: Offer, now: Moment) -> Bool {
+  offer.hotel.code == other.hotel.code
+    and offer.room.kind is not none
+    and offer.room.kind == other.room.kind
+    and offer.price.total <= other.price.total
+    and (every perk in other.perks { offer.perks.has(perk) })
+    and cancellation.never_costlier(offer.policy, other.policy, now)
+}

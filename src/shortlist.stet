@@ -1,0 +1,57 @@
+// Picks the offers that are worth showing.
+import ./cancellation
+import ./offer { Offer, is_as_good }
+
+// Of offers that are equal in every respect, the first is kept.
+pub fn worthwhile(offers: [Offer], now: Moment) -> List<Offer> {
+  // Nothing is made up.
+  claim every choice in result { offers.has(choice) }
+
+  // An offer is dropped only for one that's at least as good, and that is itself kept.
+  claim every offer in offers { is_answered(offer, result, now) }
+
+  // Nothing needless is kept.
+  claim has_no_needless(result, now)
+
+  // The traveler never loses a room whose beds are unclear.
+  claim every offer in offers {
+    if offer.room.kind is none { result.has(offer) }
+  }
+
+  var kept = List<Offer>()
+  for at, offer in offers {
+    invariant every choice in kept { offers.has(choice) }
+    invariant every earlier in offers[..at] { is_answered(earlier, kept, now) }
+    invariant has_no_needless(kept, now)
+
+    if kept.any(choice => choice.covers(offer, now)) { continue }
+    kept.retain(choice => not offer.covers(choice, now))
+    kept.push(offer)
+  }
+
+  kept
+}
+
+spec fn is_answered(offer: Offer, choices: [Offer], now: Moment) -> Bool {
+  choices.has(offer) or any choice in choices { is_as_good(choice, offer, now) }
+}
+
+spec fn has_no_needless(choices: [Offer], now: Moment) -> Bool {
+  every i in 0..choices.size {
+    every j in 0..choices.size { i == j or not is_as_good(choices[i], choices[j], now) }
+  }
+}
+
+// The harm that dropping offers must never do. Whenever a traveler's plans change, and whether they
+// then cancel or go, some choice would have served them as well as any offer did.
+pub proof fn nobody_pays_for_the_dropping(offers: [Offer], now: Moment, later: Moment) {
+  require now <= later
+  claim every offer in offers {
+    any choice in worthwhile(offers, now) {
+      choice.hotel.code == offer.hotel.code
+        and choice.price.total <= offer.price.total
+        and cancellation.penalty(choice.policy, later) <= cancellation.penalty(offer.policy, later)
+        and (not offer.perks.has(:breakfast) or choice.perks.has(:breakfast))
+    }
+  }
+}
