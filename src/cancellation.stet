@@ -8,6 +8,9 @@ pub data Step { from: Moment, penalty: Cents }
 // together, the costlier one applies.
 pub data Policy { steps: List<Step> }
 
+// A step that's already in force, as for an offer that's never refundable.
+pub fn from_booking(penalty: Cents) -> Step { Step { from: Moment.epoch(), penalty } }
+
 fn Step.overrides(self, other: Step) -> Bool {
   @from > other.from or (@from == other.from and @penalty > other.penalty)
 }

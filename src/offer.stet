@@ -10,7 +10,8 @@ pub table Supplier | title: Str {
 }
 
 // Both suppliers give a hotel the same code, though not always the same name.
-pub data Hotel { code: Text, name: Text }
+pub data Hotel { code: HotelCode, name: Text }
+pub type HotelCode = Text where not it.is_blank(), "can't be blank"
 
 pub data Offer {
   supplier: Supplier,

@@ -40,3 +40,17 @@ pub fn king(id: Str, total: Cents) -> Offer {
     policy: policy([]),
   }
 }
+
+pub fn moment(text: Str) -> Moment { time.parse(text) else panic("a test's time is valid") }
+
+// For the sample stay, it comes to 330.00 + 19.80 of VAT + 12.00 at the hotel.
+pub const atlas_terms = """
+  \{"hotel": \{"code": "H1", "name": "Miramar", "time_zone": "Europe/Lisbon"\},
+   "room": "DLX KNG", "beds": "King", "board": "BB", "extras": ["wifi"], "currency": "EUR",
+   "nightly_rates": [100.00, 110.00, 120.00],
+   "child_rates": [\{"min_age": 0, "max_age": 11, "per_night": 10.50\}],
+   "taxes": [\{"name": "VAT", "percent": 6, "due": "at_booking"\},
+     \{"name": "city tax", "amount": 2, "per": "guest_night", "min_age": 13, "due": "at_hotel"\}],
+   "cancellation": [\{"from": \{"days_before": 2, "at": "18:00"\}, "penalty": \{"nights": 1\}\},
+     \{"from": \{"days_before": 0, "at": "18:00"\}, "penalty": \{"percent": 100\}\}]\}
+  """

@@ -19,3 +19,14 @@ pub fn Stay.nights(self) -> Int {
 
   @check_out.day_number() - @check_in.day_number()
 }
+
+pub data OtherCurrency { currency: Currency }
+
+OtherCurrency is Shown {
+  fn text(self) -> Text { "it has an amount in {@currency}" }
+}
+
+// There are no exchange rates here, so an amount in another currency can't be totaled to the cent.
+pub fn Stay.require_currency(self, currency: Currency) {
+  if currency != @currency { fail OtherCurrency { currency } }
+}
