@@ -54,3 +54,15 @@ pub const atlas_terms = """
    "cancellation": [\{"from": \{"days_before": 2, "at": "18:00"\}, "penalty": \{"nights": 1\}\},
      \{"from": \{"days_before": 0, "at": "18:00"\}, "penalty": \{"percent": 100\}\}]\}
   """
+
+// The same room as in `atlas_terms`. It comes to 340.00 + 12.00 at the hotel.
+pub const borealis_terms = """
+  \{"rateId": "b1", "roomName": "Deluxe Room", "bedding": "1 king bed",
+   "mealPlan": "Breakfast included", "amenities": ["Free WiFi"],
+   "price": \{"cents": 34000, "currency": "EUR"\},
+   "children": \{"freeUnder": 3, "maxAge": 15, "centsPerNight": 1200\},
+   "fees": [\{"label": "Tourist tax", "price": \{"cents": 200, "currency": "EUR"\},
+     "basis": "perPersonPerNight", "fromAge": 13, "payAtProperty": true\}],
+   "cancellation": \{"type": "schedule",
+     "penalties": [\{"from": "2027-03-27T19:00:00+01:00", "cents": 10000\}]\}\}
+  """
