@@ -1,4 +1,5 @@
 // Values that several modules' tests share.
+import json
 import time
 import ./cancellation { Policy, Step }
 import ./money { Cents }
@@ -66,3 +67,20 @@ pub const borealis_terms = """
    "cancellation": \{"type": "schedule",
      "penalties": [\{"from": "2027-03-27T19:00:00+01:00", "cents": 10000\}]\}\}
   """
+
+pub fn atlas_offered(number: Int, id: Str, terms: Str = atlas_terms) -> Text {
+  json.object()
+    .put("type", "offer")
+    .put("number", number)
+    .put("id", id)
+    .raw("terms", terms)
+    .finish()
+}
+
+pub fn atlas_withdrawn(number: Int, id: Str) -> Text {
+  json.object().put("type", "withdrawal").put("number", number).put("id", id).finish()
+}
+
+pub fn atlas_news(done: Bool, changes: [Text]) -> Text {
+  "\{\"done\": {done}, \"changes\": [{changes.join(", ")}]\}"
+}

@@ -1,0 +1,67 @@
+import ./samples { atlas_news, atlas_offered, atlas_withdrawn, stay_with }
+
+// Atlas starts the search, and then gives these replies.
+fn fake(replies: List<web.SendResult>) -> web.FakeHttp {
+  web.FakeHttp { replies: [web.reply(201, `{"id": "s1"}`)] + replies }
+}
+
+fn news(done: Bool, changes: [Text]) -> web.SendResult { web.reply(200, atlas_news(done, changes)) }
+
+fn run(edit http: web.FakeHttp, deadline: Duration = 30s) -> Findings {
+  api = web.Client { site: web.site("https://atlas.example") }
+  with Http = edit http { search(api, stay_with([8]), deadline) }
+}
+
+fn Findings.ids(self) -> List<Text> { @book.offers().map(offer => offer.id) }
+
+test "it starts one search, and asks for the changes after the last that it has" {
+  var http = fake([
+    news(false, [atlas_offered(1, "a"), atlas_offered(2, "b")]),
+    news(false, []),
+    news(true, [atlas_offered(4, "c"), atlas_offered(1, "a"), atlas_withdrawn(3, "a")]),
+  ])
+  findings = run(edit http)
+  expect findings.outcome == :finished and findings.ids() == ["b", "c"]
+  expect http.sent.map(call => call.url.trim_prefix("https://atlas.example")) == [
+    "/searches",
+    "/searches/s1/changes?after=0",
+    "/searches/s1/changes?after=2",
+    "/searches/s1/changes?after=2",
+  ]
+}
+
+test "errors, garbled replies and gaps are followed by another try" {
+  var http = fake([
+    web.reply(500),
+    web.reply(200, "<html>"),
+    news(true, [atlas_offered(1, "a"), atlas_offered(3, "b")]),
+    news(true, [atlas_withdrawn(2, "a"), atlas_offered(3, "b")]),
+  ])
+  findings = run(edit http)
+  expect findings.outcome == :finished and findings.ids() == ["b"]
+}
+
+test "at the deadline it keeps what has come, and what was going wrong" {
+  var http = fake([news(false, [atlas_offered(1, "a")]), news(true, [atlas_offered(3, "b")])])
+  findings = run(edit http, 700ms)
+  expect findings.outcome == :out_of_time("its reply can't be used: change 2 is missing")
+  expect findings.ids() == ["a"]
+}
+
+test "a trouble that has passed isn't reported" {
+  var http = fake([web.reply(500), news(false, [])])
+  expect run(edit http, 700ms).outcome == :out_of_time(none)
+}
+
+test "a refusal ends the polling" {
+  var http = fake([news(false, [atlas_offered(1, "a")]), web.reply(410)])
+  findings = run(edit http)
+  expect findings.outcome is :refused(reason) and reason.contains("410")
+  expect findings.ids() == ["a"]
+}
+
+test "one unreadable offer doesn't spoil the others" {
+  var http = fake([news(true, [atlas_offered(1, "a", "[]"), atlas_offered(2, "b")])])
+  findings = run(edit http)
+  expect findings.ids() == ["b"] and findings.book.unusable().size == 1
+}

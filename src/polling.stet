@@ -1,0 +1,71 @@
+// Asks a supplier for news again and again, until it has finished or the time is up.
+import json { Json }
+import tasks
+import web
+import ./book { Book }
+import ./offer { Supplier }
+
+const interval = 500ms
+const max_reply_bytes = 64 << 20
+
+pub data Findings { supplier: Supplier, book: Book, outcome: Outcome }
+
+// `out_of_time` has what was going wrong when the deadline passed, if anything was.
+pub type Outcome = finished | out_of_time(Text?) | refused(Text)
+
+pub type Progress = searching | finished
+
+// A `passing` trouble is worth another try, after the wait that the supplier asked for.
+pub type Trouble = passing(reason: Text, wait: Duration) | lasting(Text)
+
+// `ask` makes one round of calls, and puts what it learns in the book.
+pub fn poll(
+  supplier: Supplier,
+  deadline: Duration,
+  ask: fn(edit Book) -> Progress fails Trouble,
+) -> Findings {
+  var book = Book()
+  outcome = tasks.limit_waits(deadline, () => ask_until_stopped(edit book, ask))
+  Findings { supplier, book, outcome }
+}
+
+fn ask_until_stopped(edit book: Book, ask: fn(edit Book) -> Progress fails Trouble) -> Outcome {
+  var last_trouble: Text? = none
+  loop {
+    var pause = interval
+    {
+      if ask(edit book) is :finished { return :finished }
+      last_trouble = none
+    } catch trouble {
+      // A call that the deadline cut short says nothing about the supplier.
+      if tasks.is_canceled() { return :out_of_time(last_trouble) }
+      match trouble {
+        :lasting(reason) => return :refused(reason)
+        :passing(reason, wait) => {
+          last_trouble = reason
+          pause = max(interval, wait)
+        }
+      }
+    }
+
+    if tasks.sleep(pause) is not :woke { return :out_of_time(last_trouble) }
+  }
+}
+
+// Every call to a supplier only asks, so any of them can safely be made again.
+pub fn fetch<T: Json + Owned>(
+  api: web.Client,
+  path: Url,
+  request: web.Request = web.Request {},
+) -> T {
+  call = web.Request { ..request, effect: :reads, max_body: max_reply_bytes }
+  match web.verdict(call, api.send(path, call)) {
+    :done(response) => json.decode<T>(response.body) catch e { fail unreadable("{e}") }
+    :retry(e) | :busy(e) | :outcome_unknown(e) =>
+      fail Trouble.passing(e.operator_message(), e.wait())
+    :give_up(e, _) => fail Trouble.lasting(e.operator_message())
+  }
+}
+
+// The reply may have been cut off or have come from a proxy, so the next one may be good.
+pub fn unreadable(reason: Str) -> Trouble { :passing("its reply can't be used: {reason}", 0s) }
