@@ -84,3 +84,9 @@ pub fn atlas_withdrawn(number: Int, id: Str) -> Text {
 pub fn atlas_news(done: Bool, changes: [Text]) -> Text {
   "\{\"done\": {done}, \"changes\": [{changes.join(", ")}]\}"
 }
+
+pub fn borealis_snapshot(revision: Int, status: Str, rates: [Text]) -> Text {
+  hotel =
+    json.object().put("code", "H1").put("name", "Hotel Miramar").raw_list("rates", rates).finish()
+  "\{\"revision\": {revision}, \"status\": \"{status}\", \"properties\": [{hotel}]\}"
+}

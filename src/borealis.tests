@@ -1,0 +1,46 @@
+import ./samples { borealis_snapshot, borealis_terms, stay_with }
+
+fn snapshot(revision: Int, status: Str, ids: [Text]) -> web.SendResult {
+  rates = ids.map(id => borealis_terms.replace("b1", id))
+  web.reply(200, borealis_snapshot(revision, status, rates))
+}
+
+fn run(edit http: web.FakeHttp) -> Findings {
+  api = web.Client { site: web.site("https://borealis.example") }
+  with Http = edit http {
+    search(api, Stay { ..stay_with([4, 8]), city: "São Paulo & co" }, 30s)
+  }
+}
+
+fn Findings.ids(self) -> List<Text> { @book.offers().map(offer => offer.id) }
+
+test "it asks about the stay until the search is complete, and keeps only the last list" {
+  var http = web.FakeHttp {
+    replies: [snapshot(1, "searching", ["a", "b"]), snapshot(2, "complete", ["b", "c"])],
+  }
+
+  findings = run(edit http)
+  expect findings.outcome == :finished and findings.ids() == ["b", "c"]
+  expect http.sent[1].url
+    == "https://borealis.example/availability?city=S%C3%A3o%20Paulo%20%26%20co"
+      + "&arrive=2027-03-29&nights=3&adults=2&children=4%2C8&currency=EUR"
+}
+
+test "a stale list neither brings an offer back nor ends the search" {
+  var http = web.FakeHttp {
+    replies: [
+      snapshot(5, "searching", ["b"]),
+      snapshot(4, "complete", ["a"]),
+      snapshot(5, "complete", ["b"]),
+    ],
+  }
+
+  expect run(edit http).ids() == ["b"] and http.sent.size == 3
+}
+
+test "an id that's listed twice is reported, and neither version is trusted" {
+  var http = web.FakeHttp { replies: [snapshot(1, "complete", ["a", "b", "a"])] }
+  findings = run(edit http)
+  expect findings.ids() == ["b"]
+  expect findings.book.unusable() == [("a", "its id is listed more than once")]
+}
