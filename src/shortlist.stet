@@ -2,6 +2,30 @@
 import ./cancellation
 import ./offer { Offer, is_as_good }
 
+// Returns a list of choices for each hotel. The cheapest choice comes first, as does its hotel.
+pub fn by_hotel(offers: [Offer], now: Moment) -> List<List<Offer>> {
+  claim every offer in offers {
+    any choices in result { is_answered(offer, choices, now) }
+  }
+
+  claim every choices in result {
+    has_no_needless(choices, now) and every choice in choices { offers.has(choice) }
+  }
+
+  groups = offers.group_by(offer => offer.hotel.code)
+  var hotels = List<List<Offer>>()
+  for _, at_hotel in groups {
+    invariant every offer in offers {
+      _rest.has(offer.hotel.code) or any choices in hotels { is_answered(offer, choices, now) }
+    }
+
+    // Dropping offers keeps the rest in order.
+    hotels.push(worthwhile(at_hotel.sorted_by(offer => offer.price.total), now))
+  }
+
+  hotels.sorted_by(choices => (choices[0].price.total, choices[0].hotel.code[..]))
+}
+
 // Of offers that are equal in every respect, the first is kept.
 pub fn worthwhile(offers: [Offer], now: Moment) -> List<Offer> {
   // Nothing is made up.

@@ -35,6 +35,18 @@ test "rooms with unclear beds are all kept" {
   expect kept(offers) == ["a", "b", "c"]
 }
 
+test "choices are grouped by the hotel's code, with the cheapest first" {
+  other = Hotel { code: "H2", name: "Miramar" }
+  offers = [
+    Offer { ..king("a", 300), perks: [:breakfast] },
+    Offer { ..king("b", 150), hotel: other },
+    Offer { ..king("c", 200), hotel: Hotel { code: "H1", name: "Hotel Miramar" } },
+    Offer { ..king("d", 250), hotel: other },
+  ]
+  ids = by_hotel(offers, day(0)).map(choices => choices.map(offer => offer.id).join(" "))
+  expect ids == ["b", "c a"]
+}
+
 // ## A plain model, with few enough values that offers often tie
 
 type Few = Int where 0 <= it <= 2
