@@ -1,0 +1,67 @@
+import ./money { Cents }
+import ./room { Room }
+import ./samples { day, king, policy }
+import ./shortlist
+
+test "the cheapest choice has nothing to be measured against" {
+  expect of(king("a", 100), [], day(0)) is none
+}
+
+test "a choice is measured against the cheapest for the same room" {
+  twin = Offer { ..king("twin", 80), room: Room("Deluxe", "2 singles") }
+  plain = Offer { ..king("plain", 100), perks: [:wifi], policy: policy([(0, 100)]) }
+  flexible = Offer { ..king("flexible", 130), perks: [:breakfast], policy: policy([(9, 130)]) }
+
+  expect of(flexible, [twin, plain], day(1)) == Tradeoff {
+    base: 1,
+    extra_cost: 30,
+    gains: [:perk(:breakfast), :cheaper_to_cancel(Period { from: none, until: day(9) })],
+    losses: [:perk(:wifi), :cheaper_to_cancel(Period { from: day(9), until: none })],
+  }
+}
+
+test "the first choice of its room is measured against the hotel's cheapest" {
+  twin = Offer { ..king("twin", 120), room: Room("Deluxe", "2 singles") }
+  unclear = Offer { ..king("unclear", 120), room: Room("Deluxe", "") }
+  expect of(twin, [king("a", 100)], day(0))
+    == Tradeoff { base: 0, extra_cost: 20, gains: [:other_room], losses: [] }
+  expect of(unclear, [king("a", 100)], day(0))?.gains == [:maybe_other_room]
+}
+
+type Small = Int where 0 <= it <= 5
+
+fn small_policy(steps: [(Small, Small)]) -> Policy {
+  policy(steps.map(((number, cents)) => (Int(number), Cents(cents))))
+}
+
+test "the periods are just the days when canceling is cheaper" (
+  mine: List<(Small, Small)>,
+  theirs: List<(Small, Small)>,
+  today: Small,
+) {
+  (first, second) = (small_policy(mine), small_policy(theirs))
+  periods = cheaper_periods(first, second, day(today))
+  for number in today..7 {
+    moment = day(number)
+    expect periods.any(each => (each.from else day(0)) <= moment < (each.until else day(99)))
+      == (first.penalty_at(moment) < second.penalty_at(moment))
+  }
+}
+
+test "paying more for a listed choice always buys something" (
+  drafts: List<(Small, Bool, List<(Small, Small)>)>,
+) {
+  offers = drafts.map(((total, has_wifi, steps)) => Offer {
+    ..king("a", total),
+    perks: if has_wifi { [:wifi] } else { [] },
+    policy: small_policy(steps),
+  })
+
+  for choices in shortlist.by_hotel(offers, day(1)) {
+    for at in 1..choices.size {
+      expect of(choices[at], choices[..at], day(1)) is some(tradeoff)
+        and tradeoff.extra_cost >= 0
+        and not tradeoff.gains.is_empty()
+    }
+  }
+}
