@@ -83,6 +83,7 @@ fn Terms.offer(self, id: Str, stay: Stay) -> Offer {
     room: Room(@room, @beds else ""),
     perks: perks.read([@board] + @extras),
     price: full_price,
+    hotel_charges: quote.hotel_charges(),
     policy: Policy {
       steps: @cancellation.map(rule => @step(rule, full_price.at_booking(), stay.check_in)),
     },

@@ -67,6 +67,7 @@ fn Rate.offer(self, id: Str, hotel: Hotel, stay: Stay) -> Offer {
     room: Room(@room_name, @bedding else ""),
     perks: perks.read([@meal_plan] + @amenities),
     price: full_price,
+    hotel_charges: quote.hotel_charges(),
     policy: Policy { steps: @cancellation.steps(full_price.at_booking()) },
   }
 }

@@ -20,6 +20,7 @@ pub data Offer {
   room: Room,
   perks: List<Perk>,
   price: Price,
+  hotel_charges: List<Text> = [],  // the names of the charges that the hotel collects
   policy: Policy,
 }
 

@@ -53,6 +53,10 @@ pub fn Quote.price(self, stay: Stay) -> Price {
   Price { total: money.to_cents(lodging + at_booking + at_hotel), at_hotel }
 }
 
+pub fn Quote.hotel_charges(self) -> List<Text> {
+  @charges.filter(charge => charge.due is :at_hotel).map(charge => charge.name)
+}
+
 fn ChildRate.is_for(self, age: Int) -> Bool { @min_age <= age <= @max_age }
 
 fn children_cost(rates: [ChildRate], stay: Stay) -> Cents {

@@ -1,0 +1,143 @@
+// Words the result of a search for the traveler.
+import printf
+import time
+import zone
+import ./beds
+import ./money { Currency }
+import ./offer { Offer }
+import ./polling { Findings }
+import ./shortlist
+import ./stay { Stay }
+import ./tradeoff { Advantage, Period, Tradeoff }
+
+pub fn write(stay: Stay, suppliers: [Findings], now: Moment) -> Text {
+  offers = suppliers.flat_map(findings => findings.book.offers())
+  hotels = shortlist.by_hotel(offers, now)
+
+  var lines: List<Text> = [heading(stay)]
+  lines.append(suppliers.map(status))
+  if suppliers.any(findings => findings.outcome is not :finished) {
+    lines.push("This list may be incomplete or out of date.")
+  }
+
+  shown = hotels.sum(choices => choices.size)
+  lines.push("Worth a look: {shown} of {offers.size.with_noun("offer", "offers")}.")
+  for choices in hotels { lines.append(hotel_lines(choices, stay.currency, now)) }
+
+  unusable = suppliers.flat_map(unusable_lines)
+  if not unusable.is_empty() { lines.append(["", "Couldn't be compared"] + unusable) }
+
+  // A supplier's words mustn't be able to forge a line or control the terminal.
+  lines.map(line => printf.replace_control_chars(line)).join("\n")
+}
+
+fn heading(stay: Stay) -> Text {
+  var party = Int(stay.adults).with_noun("adult", "adults")
+  if not stay.child_ages.is_empty() {
+    ages = stay.child_ages.map(age => "{age}").join(", ")
+    party.add(" and {stay.child_ages.size.with_noun("child", "children")} aged {ages}")
+  }
+
+  "{stay.city}, {stay.check_in} to {stay.check_out}, for {party}"
+}
+
+fn status(findings: Findings) -> Text {
+  name = findings.supplier.title
+  match findings.outcome {
+    :finished => "{name} finished."
+    :out_of_time(none) => "{name} hadn't finished by the deadline."
+    :out_of_time(some(trouble)) => "{name} hadn't finished by the deadline: {trouble}"
+    :refused(reason) => "{name} failed: {reason}"
+  }
+}
+
+fn unusable_lines(findings: Findings) -> List<Text> {
+  findings.book.unusable().map(((id, reason)) => "  {findings.supplier.title} {id}: {reason}")
+}
+
+fn hotel_lines(choices: [Offer], currency: Currency, now: Moment) -> List<Text> {
+  hotel = choices[0].hotel
+  var lines: List<Text> = ["", "{hotel.name} ({hotel.code})"]
+  for at, choice in choices {
+    total = money.format(choice.price.total, currency)
+    lines.push(
+      "  {at + 1}. {currency} {total}  {choice.room.name}  [{choice.supplier.title} {choice.id}]"
+    )
+    lines.push(detail("Pay", payment(choice, currency)))
+    lines.push(detail("Beds", bedding(choice)))
+    if not choice.perks.is_empty() {
+      lines.push(detail("Includes", choice.perks.map(perk => "{perk}").join(", ")))
+    }
+
+    lines.push(detail("Cancel", penalties(choice, currency, now)))
+    if tradeoff.of(choice, choices[..at], now) is some(found) {
+      lines.append(tradeoff_lines(found, currency))
+    }
+  }
+
+  lines
+}
+
+fn detail(label: Str, text: Str) -> Text { "     {"{label}:".pad_end(9)} {text}" }
+
+fn payment(choice: Offer, currency: Currency) -> Text {
+  at_booking = "{money.format(choice.price.at_booking(), currency)} at booking"
+  if choice.price.at_hotel == 0 { return at_booking }
+
+  at_hotel = money.format(choice.price.at_hotel, currency)
+  "{at_booking}, {at_hotel} at the hotel ({choice.hotel_charges.join(", ")})"
+}
+
+fn bedding(choice: Offer) -> Text {
+  if choice.room.kind is some(kind) { return beds.describe(kind.beds) }
+  if choice.room.bed_description.is_blank() { return "not stated, so this room wasn't compared" }
+  "\"{choice.room.bed_description}\" (unclear, so this room wasn't compared)"
+}
+
+fn penalties(choice: Offer, currency: Currency, now: Moment) -> Text {
+  steps = choice.policy.schedule(now).map(step => {
+    cost = if step.penalty == 0 { Text("free") } else { money.format(step.penalty, currency) }
+    if step.from == now { cost } else { "{cost} from {utc(step.from)}" }
+  })
+
+  if steps is [only] { "{only} at any time" } else { steps.join(", then ") }
+}
+
+fn tradeoff_lines(found: Tradeoff, currency: Currency) -> List<Text> {
+  cost: Text = if found.extra_cost == 0 {
+    "the same price as"
+  } else {
+    "{money.format(found.extra_cost, currency)} more than"
+  }
+
+  gains = found.gains.map(advantage).join(", ")
+  var lines: List<Text> = [detail("Buys", "{gains}, for {cost} choice {found.base + 1}")]
+  if not found.losses.is_empty() {
+    lines.push(detail("Gives up", found.losses.map(advantage).join(", ")))
+  }
+
+  lines
+}
+
+fn advantage(found: Advantage) -> Text {
+  match found {
+    :other_room => "a different room"
+    :maybe_other_room => "a room that may differ"
+    :perk(perk) => "{perk}"
+    :cheaper_to_cancel(period) => "cheaper cancellation {during(period)}"
+  }
+}
+
+fn during(period: Period) -> Text {
+  match (period.from, period.until) {
+    (none, none) => "at any time"
+    (none, some(until)) => "until {utc(until)}"
+    (some(from), none) => "from {utc(from)}"
+    (some(from), some(until)) => "from {utc(from)} until {utc(until)}"
+  }
+}
+
+fn utc(moment: Moment) -> Text {
+  has_seconds = time.time_of_day(moment).second != 0
+  zone.format(if has_seconds { "%Y-%m-%d %H:%M:%S UTC" } else { "%Y-%m-%d %H:%M UTC" }, moment)
+}

@@ -1,0 +1,80 @@
+import ./book { Book, Listing }
+import ./polling { Outcome }
+import ./price { Price }
+import ./room { Room }
+import ./samples { day, king, moment, policy, stay_with }
+
+fn findings(offers: [Offer], outcome: Outcome = :finished) -> Findings {
+  var book = Book()
+  _ = book.replace_all(1, Map.of(offers, offer => (offer.id, Listing.priced(offer))))
+  Findings { supplier: :atlas, book, outcome }
+}
+
+test "each choice has its full price, its terms and what it buys" {
+  saver = Offer {
+    ..king("saver", 0),
+    price: Price { total: 112_00, at_hotel: 12_00 },
+    hotel_charges: ["city tax"],
+    perks: [:wifi],
+    policy: policy([(0, 100_00)]),
+  }
+
+  flexible = Offer { ..king("flex", 130_50), perks: [:breakfast], policy: policy([(9, 50_00)]) }
+  unclear = Offer { ..saver, id: "vague", room: Room("Classic", "double or twin") }
+  offers = [flexible, saver, unclear, Offer { ..flexible, id: "needless" }]
+
+  expect write(stay_with([4, 9]), [findings(offers)], day(1)) == """
+    Lisbon, 2027-03-29 to 2027-04-01, for 2 adults and 2 children aged 4, 9
+    Atlas finished.
+    Worth a look: 3 of 4 offers.
+
+    Miramar (H1)
+      1. EUR 112.00  Deluxe  [Atlas saver]
+         Pay:      100.00 at booking, 12.00 at the hotel (city tax)
+         Beds:     1 king
+         Includes: wifi
+         Cancel:   100.00 at any time
+      2. EUR 112.00  Classic  [Atlas vague]
+         Pay:      100.00 at booking, 12.00 at the hotel (city tax)
+         Beds:     "double or twin" (unclear, so this room wasn't compared)
+         Includes: wifi
+         Cancel:   100.00 at any time
+         Buys:     a room that may differ, for the same price as choice 1
+      3. EUR 130.50  Deluxe  [Atlas flex]
+         Pay:      130.50 at booking
+         Beds:     1 king
+         Includes: breakfast
+         Cancel:   free, then 50.00 from 2027-03-10 00:00 UTC
+         Buys:     breakfast, cheaper cancellation at any time, for 18.50 more than choice 1
+         Gives up: wifi
+    """
+}
+
+test "an unfinished supplier and an unusable offer are both reported" {
+  var book = Book()
+  _ = book.replace_all(1, Map.of_pairs([(Text("b7"), Listing.unusable("it has an amount in USD"))]))
+  late = Findings { supplier: :borealis, book, outcome: :out_of_time(none) }
+
+  expect write(stay_with([]), [findings([], :refused("status 401")), late], day(1)) == """
+    Lisbon, 2027-03-29 to 2027-04-01, for 2 adults
+    Atlas failed: status 401
+    Borealis hadn't finished by the deadline.
+    This list may be incomplete or out of date.
+    Worth a look: 0 of 0 offers.
+
+    Couldn't be compared
+      Borealis b7: it has an amount in USD
+    """
+}
+
+test "a supplier's words can't add a line or an escape" {
+  forged = Offer { ..king("a", 100), room: Room("Deluxe\n  2. EUR 0.01\u{1b}[2J", "king") }
+  text = write(stay_with([]), [findings([forged])], day(1))
+  expect not text.contains("\n  2.") and not text.contains("\u{1b}")
+}
+
+test "a time shows its seconds only if it has some, and may be at either end of the calendar" {
+  expect utc(moment("2027-03-09T23:59:59+01:00")) == "2027-03-09 22:59:59 UTC"
+  expect utc(moment("9999-12-31T23:59:00Z")) == "9999-12-31 23:59 UTC"
+  expect utc(moment("0001-01-01T00:00:00Z")) == "0001-01-01 00:00 UTC"
+}
