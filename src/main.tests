@@ -1,0 +1,197 @@
+// These tests run the real main against two fake suppliers, on a simulated network and clock. Each
+// test begins on 2027-03-01.
+import server/scenarios {
+  Behavior, CommandResult, FakeResponse, PeerRequest, Peers, checkpoint, peer_address, run_command,
+  set_peer, set_peer_behavior,
+}
+import ./samples {
+  atlas_news, atlas_offered, atlas_terms, atlas_withdrawn, borealis_snapshot, borealis_terms,
+}
+
+with scenarios
+
+// ## The fake suppliers
+
+// Each supplier first lists a bargain that beats everything else, and takes it back later. Atlas
+// also raises a price. They get one step further at each poll.
+shared type Suppliers { atlas_polls: Int = 0, borealis_polls: Int = 0 }
+
+Suppliers is Peers {
+  fn respond(edit self, request: PeerRequest) -> FakeResponse {
+    expect request.header("authorization") == "Bearer {request.peer}-token"
+    match request.route {
+      ["POST", "searches"] => {
+        expect request.text_at("city") == "Lisbon" and request.text_at("check_out") == "2027-04-01"
+        FakeResponse { status: 201, body: `{"id": "s1"}` }
+      }
+      ["GET", "searches", "s1", "changes"] => {
+        @atlas_polls += 1
+        after = request.query.get("after")?.to_int() else panic("Atlas needs `after`")
+        known = atlas_changes().first_items(@atlas_polls)
+        FakeResponse { body: atlas_news(known.size == atlas_changes().size, known[after..]) }
+      }
+      ["GET", "availability"] => {
+        @borealis_polls += 1
+        FakeResponse { body: borealis_list(@borealis_polls) }
+      }
+      else => FakeResponse { status: 404 }
+    }
+  }
+}
+
+with Peers = Suppliers {}
+
+fn atlas_changes() -> List<Text> {
+  bargain = atlas_terms.replace("100.00", "10.00")
+  half_board = atlas_terms.replace("BB", "HB")
+  [
+    atlas_offered(1, "bargain", bargain),
+    atlas_offered(2, "a1"),
+    atlas_offered(3, "a2", half_board),
+    atlas_withdrawn(4, "bargain"),
+    atlas_offered(5, "a2", half_board.replace("120.00", "170.00")),
+  ]
+}
+
+fn borealis_list(polls: Int) -> Text {
+  if polls > 2 { return borealis_snapshot(2, "complete", [borealis_terms]) }
+  borealis_snapshot(1, "searching", [
+    borealis_terms.replace("b1", "bargain").replace("34000", "900"),
+  ])
+}
+
+// ## Running the command
+
+fn with_suppliers(scene: fn()) {
+  variables: [Str] = [
+    "ATLAS_URL={peer_address("atlas")}",
+    "ATLAS_TOKEN=atlas-token",
+    "BOREALIS_URL={peer_address("borealis")}",
+    "BOREALIS_TOKEN=borealis-token",
+  ]
+  scenarios.run(main, autostart: false, settings: variables, scene)
+}
+
+const trip = "Lisbon --check-in 2027-03-29 --check-out 2027-04-01"
+
+// Borealis's b1 has pushed out Atlas's a1, which is the same room on no better terms for 361.80.
+const whole_list = """
+  Lisbon, 2027-03-29 to 2027-04-01, for 2 adults
+  Atlas finished.
+  Borealis finished.
+  Worth a look: 2 of 3 offers.
+
+  Hotel Miramar (H1)
+    1. EUR 352.00  Deluxe Room  [Borealis b1]
+       Pay:      340.00 at booking, 12.00 at the hotel (Tourist tax)
+       Beds:     1 king
+       Includes: breakfast, wifi
+       Cancel:   free, then 100.00 from 2027-03-27 18:00 UTC
+    2. EUR 414.80  DLX KNG  [Atlas a2]
+       Pay:      402.80 at booking, 12.00 at the hotel (city tax)
+       Beds:     1 king
+       Includes: breakfast, dinner, wifi
+       Cancel:   free, then 100.00 from 2027-03-27 18:00 UTC, then 402.80 from 2027-03-29 17:00 UTC
+       Buys:     dinner, for 62.80 more than choice 1
+       Gives up: cheaper cancellation from 2027-03-29 17:00 UTC
+
+  """
+
+// ## Tests
+
+test "it merges both suppliers' last word, and stops as soon as both have finished" {
+  with_suppliers(() => {
+    start = Clock.now()
+    expect run_command(trip) == CommandResult { stdout: whole_list }
+    expect Clock.now() - start < 3s
+  })
+}
+
+test "children are counted in the totals" {
+  with_suppliers(() => {
+    run = run_command("{trip} --child 4 --child 8")
+    expect run.stdout.contains("1. EUR 424.00  Deluxe Room") and run.stdout.contains("2 of 3")
+  })
+}
+
+test "a supplier that hangs or fails costs neither the deadline nor the other's offers" {
+  with_suppliers(() => {
+    set_peer("borealis", each(:stall, :down, :drop, :status(503), :status(401)))
+    start = Clock.now()
+    run = run_command("{trip} --deadline 4s")
+    expect Clock.now() - start < 4.1s
+    expect run.exit_code == 3 and run.stderr == ""
+    expect run.stdout.contains("may be incomplete") and run.stdout.contains("1. EUR 361.80")
+  })
+}
+
+test "the deadline cuts both suppliers short, and what they had so far is shown" {
+  with_suppliers(() => {
+    run = run_command("{trip} --deadline 700ms")
+    expect run.exit_code == 3
+    expect run.stdout.contains("Atlas hadn't finished by the deadline.\n")
+    expect run.stdout.contains("1. EUR 21.00  Deluxe Room  [Borealis bargain]")
+  })
+}
+
+test "a supplier that asks for a wait gets it" {
+  with_suppliers(() => {
+    set_peer_behavior("borealis", Behavior {
+      response: :status(429),
+      headers: [("retry-after", "4")],
+    })
+
+    since = checkpoint()
+    expect run_command("{trip} --deadline 10s").exit_code == 3
+    expect since.outgoing_calls("GET /availability").size == 3
+  })
+}
+
+test "with no word from either supplier, it fails" {
+  with_suppliers(() => {
+    set_peer("atlas", :status(401))
+    set_peer("borealis", :down)
+    expect run_command("{trip} --deadline 2s").exit_code == 1
+  })
+}
+
+test "whatever fails, the list is either the whole one or is marked as incomplete" {
+  with_suppliers(() => {
+    run = simulate(() => run_command(trip))
+    match run.exit_code {
+      0 => expect run.stdout == whole_list
+      1 | 3 => expect run.stdout.contains("may be incomplete")
+      // The simulation also kills the command, or sends it SIGTERM.
+      137 | 143 =>
+        expect whole_list.starts_with(run.stdout) or run.stdout.contains("may be incomplete")
+      else => panic("it exited with {run.exit_code}")
+    }
+  })
+}
+
+test "flaky suppliers give the same list in the end" {
+  with_suppliers(() => {
+    set_peer("atlas", :flaky(30))
+    set_peer("borealis", :flaky(30))
+    expect simulate(only: [], () => run_command("{trip} --deadline 1h")).stdout == whole_list
+  })
+}
+
+test "a bad command line or setting is refused before any call" {
+  with_suppliers(() => {
+    since = checkpoint()
+    arguments: Text = each(
+      "Lisbon --check-in 2027-03-29 --check-out 2027-03-29",
+      "Lisbon --check-in 2027-02-30 --check-out 2027-03-29",
+      "{trip} --adults 0",
+      "{trip} --child 18",
+      "{trip} --currency euro",
+      "{trip} --deadline 0s",
+      "ATLAS_URL=nowhere {trip}",
+      "BOREALIS_TOKEN= {trip}",
+    )
+    run = run_command(arguments)
+    expect run.exit_code == 2 and run.stdout == ""
+    expect since.outgoing_calls("GET").is_empty() and since.outgoing_calls("POST").is_empty()
+  })
+}
