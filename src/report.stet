@@ -20,7 +20,7 @@ pub fn write(stay: Stay, suppliers: [Findings], now: Moment) -> Text {
     lines.push("This list may be incomplete or out of date.")
   }
 
-  shown = hotels.sum(choices => choices.size)
+  shown = hotels.sum(choices => choices.size).with_commas()
   lines.push("Worth a look: {shown} of {offers.size.with_noun("offer", "offers")}.")
   for choices in hotels { lines.append(hotel_lines(choices, stay.currency, now)) }
 
