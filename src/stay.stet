@@ -15,7 +15,7 @@ pub data Stay {
 } where check_in.day_number() < check_out.day_number()
 
 pub fn Stay.nights(self) -> Int {
-  claim result >= 1
+  claim result >= 1 and @check_in.plus_days(result) == @check_out
 
   @check_out.day_number() - @check_in.day_number()
 }
