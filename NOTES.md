@@ -21,3 +21,23 @@
 5. Once a supplier has replaced or withdrawn an offer, I don't see the old one, and it hides no other.
 6. A slow or broken supplier can't keep me waiting past the deadline or cost me the other's offers,
    and I'm told when the list may be incomplete.
+
+## Other rules
+- Two rooms are the same if their beds are, and their names have the same features once abbreviations
+  are spelled out. A name with an unknown word has to match word for word. "Standard" isn't assumed.
+- Beds are unclear if they're missing, offer a choice, lack a number or have an unknown word. A room is
+  unclear too if its name contradicts its beds or hedges, as "Double or Twin" and "Run of House" do.
+- Half board is breakfast and dinner. An unknown meal plan or extra only matches the same wording.
+- Of offers that are equal in every respect, one is shown: Atlas's before Borealis's, then the first id.
+- A hotel goes by the name that its cheapest choice gives it. Hotels and choices are cheapest first.
+- A choice is measured against the cheapest for the same room, or else the hotel's cheapest.
+- A child is 0 to 17. An offer needs exactly one rate for each child's age to be priced.
+- A percentage is taken once, on the whole stay, and half a cent goes up. An amount with a fraction of a
+  cent, or above a trillion cents, can't be priced.
+- Canceling is free before a policy's first rule, and then the rule that began last applies, or the
+  costlier of two that begin together. Penalties are compared as amounts, from when the polling ends.
+- A hotel's deadline that a clock change skips or repeats is taken at its earlier reading.
+- A supplier is asked again after half a second, or after its Retry-After, and each call has 10 s. Errors
+  and garbled replies are retried until the deadline. A refusal such as 401, or a reply over 64 MiB,
+  ends that supplier's polling.
+- The deadline ends the waiting. Reading what has already come, and comparing it, can run past it.
