@@ -47,6 +47,7 @@ pub fn Policy.is_never_costlier(self, other: Policy, now: Moment) -> Bool {
     prove every moment: Moment {
       if moment >= now { penalty(self, moment) <= penalty(other, moment) }
     } by {
+      // Both penalties are what they were at the last change to either, which was tried above.
       spec since = last_change(other.steps, last_change(@steps, now, moment), moment)
       unchanged_between(@steps, since, moment)
       unchanged_between(other.steps, since, moment)

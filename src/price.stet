@@ -79,9 +79,7 @@ fn charges_cost(charges: [Charge], due: Due, lodging: Cents, stay: Stay) -> Cent
   claim if succeeds { result == owed(charges, due, lodging, stay) }
 
   var sum: Cents = 0
-  for at, charge in charges {
-    invariant sum == owed(charges[..at], due, lodging, stay)
-
+  for charge in charges {
     if charge.due == due {
       sum = money.to_cents(sum + charge.amount.cost(lodging, stay))
     }

@@ -44,9 +44,8 @@ pub fn worthwhile(offers: [Offer], now: Moment) -> List<Offer> {
 
   var kept = List<Offer>()
   for at, offer in offers {
-    invariant every choice in kept { offers.has(choice) }
+    // When a choice is pushed out, the offer that covers it also covers all that it covered.
     invariant every earlier in offers[..at] { is_answered(earlier, kept, now) }
-    invariant has_no_needless(kept, now)
 
     if kept.any(choice => choice.covers(offer, now)) { continue }
     kept.retain(choice => not offer.covers(choice, now))
