@@ -12,6 +12,23 @@ pub fn by_hotel(offers: [Offer], now: Moment) -> List<List<Offer>> {
     has_no_needless(choices, now) and every choice in choices { offers.has(choice) }
   }
 
+  // A hotel has just one list, and that has no other hotel's offers.
+  claim every choices in result { is_one_hotel(choices) }
+  claim has_no_hotel_twice(result)
+
+  // So wherever two choices are in the output, neither is as good as the other.
+  claim every i, choices in result {
+    every j, others in result {
+      i == j or every choice in choices {
+        every other in others { not is_as_good(choice, other, now) }
+      }
+    }
+  }
+
+  // Choices and hotels are both cheapest first.
+  claim every choices in result { is_cheapest_first(choices) }
+  claim every i in 1..result.size { result[i - 1][0].price.total <= result[i][0].price.total }
+
   groups = offers.group_by(offer => offer.hotel.code)
   var hotels = List<List<Offer>>()
   for _, at_hotel in groups {
@@ -19,7 +36,12 @@ pub fn by_hotel(offers: [Offer], now: Moment) -> List<List<Offer>> {
       _rest.has(offer.hotel.code) or any choices in hotels { is_answered(offer, choices, now) }
     }
 
-    // Dropping offers keeps the rest in order.
+    invariant every choices in hotels {
+      is_one_hotel(choices) and not _rest.has(choices[0].hotel.code)
+    }
+
+    invariant has_no_hotel_twice(hotels)
+
     hotels.push(worthwhile(at_hotel.sorted_by(offer => offer.price.total), now))
   }
 
@@ -42,6 +64,9 @@ pub fn worthwhile(offers: [Offer], now: Moment) -> List<Offer> {
     if offer.room.kind is none { result.has(offer) }
   }
 
+  // Dropping offers keeps the rest in order.
+  claim if is_cheapest_first(offers) { is_cheapest_first(result) }
+
   var kept = List<Offer>()
   for at, offer in offers {
     // When a choice is pushed out, the offer that covers it also covers all that it covered.
@@ -62,6 +87,24 @@ spec fn is_answered(offer: Offer, choices: [Offer], now: Moment) -> Bool {
 spec fn has_no_needless(choices: [Offer], now: Moment) -> Bool {
   every i in 0..choices.size {
     every j in 0..choices.size { i == j or not is_as_good(choices[i], choices[j], now) }
+  }
+}
+
+spec fn is_one_hotel(choices: [Offer]) -> Bool {
+  choices.size > 0 and every choice in choices { choice.hotel.code == choices[0].hotel.code }
+}
+
+spec fn has_no_hotel_twice(hotels: [List<Offer>]) -> Bool {
+  every i in 0..hotels.size {
+    every j in 0..hotels.size {
+      i == j or hotels[i].first()?.hotel.code != hotels[j].first()?.hotel.code
+    }
+  }
+}
+
+spec fn is_cheapest_first(offers: [Offer]) -> Bool {
+  every j in 0..offers.size {
+    every i in 0..j { offers[i].price.total <= offers[j].price.total }
   }
 }
 
