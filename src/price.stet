@@ -35,16 +35,17 @@ NoChildRate is Shown {
 pub fn Quote.price(self, stay: Stay) -> Price {
   // Every child and every charge is counted once, whether it's paid now or at the hotel.
   claim if succeeds {
-    result.at_hotel == owed(@charges, :at_hotel, exact_lodging(self, stay), stay)
-      and result.total
-        == exact_lodging(self, stay)
-          + owed(@charges, :at_booking, exact_lodging(self, stay), stay)
-          + result.at_hotel
+    result.total == exact_total(self, stay)
+      and result.at_hotel == owed(@charges, :at_hotel, exact_lodging(self, stay), stay)
   }
 
-  // No child stays free just because the supplier left out its rate.
-  claim if succeeds {
-    every age in stay.child_ages { @child_rates.any(rate => rate.is_for(age)) }
+  // No child stays free because the supplier left out its rate, or pays twice because two overlap.
+  claim if succeeds { has_one_rate_each(@child_rates, stay.child_ages) }
+
+  // Every other quote gets a total, unless that would be too large.
+  claim if has_one_rate_each(@child_rates, stay.child_ages)
+      and exact_total(self, stay) <= 1_000_000_000_000 {
+    succeeds
   }
 
   lodging = money.to_cents(@room + children_cost(@child_rates, stay))
@@ -60,13 +61,14 @@ pub fn Quote.hotel_charges(self) -> List<Text> {
 fn ChildRate.is_for(self, age: Int) -> Bool { @min_age <= age <= @max_age }
 
 fn children_cost(rates: [ChildRate], stay: Stay) -> Cents {
-  claim if succeeds {
-    result == stay.nights() * stay.child_ages.sum(age => nightly_rate(rates, age))
-  }
+  spec exact = stay.nights() * stay.child_ages.sum(age => nightly_rate(rates, age))
+  claim succeeds == (has_one_rate_each(rates, stay.child_ages) and exact <= 1_000_000_000_000)
+  claim if succeeds { result == exact }
 
   var per_night: Cents = 0
   for at, age in stay.child_ages {
     invariant per_night == stay.child_ages[..at].sum(each => nightly_rate(rates, each))
+    invariant has_one_rate_each(rates, stay.child_ages[..at])
 
     [rate] = rates.filter(each => each.is_for(age)) else fail NoChildRate { age }
     per_night = money.to_cents(per_night + rate.per_night)
@@ -76,6 +78,7 @@ fn children_cost(rates: [ChildRate], stay: Stay) -> Cents {
 }
 
 fn charges_cost(charges: [Charge], due: Due, lodging: Cents, stay: Stay) -> Cents {
+  claim succeeds == (owed(charges, due, lodging, stay) <= 1_000_000_000_000)
   claim if succeeds { result == owed(charges, due, lodging, stay) }
 
   var sum: Cents = 0
@@ -89,6 +92,7 @@ fn charges_cost(charges: [Charge], due: Due, lodging: Cents, stay: Stay) -> Cent
 }
 
 fn Amount.cost(self, lodging: Cents, stay: Stay) -> Cents {
+  claim succeeds == (exact_cost(self, lodging, stay) <= 1_000_000_000_000)
   claim if succeeds { result == exact_cost(self, lodging, stay) }
 
   match self {
@@ -110,12 +114,28 @@ fn Fixed.cost(self, stay: Stay) -> Cents {
 
 // ## The price as the claims state it, in exact arithmetic
 
+spec fn exact_total(quote: Quote, stay: Stay) -> Int {
+  lodging = exact_lodging(quote, stay)
+  lodging
+    + owed(quote.charges, :at_booking, lodging, stay)
+    + owed(quote.charges, :at_hotel, lodging, stay)
+}
+
 spec fn exact_lodging(quote: Quote, stay: Stay) -> Int {
   quote.room + stay.nights() * stay.child_ages.sum(age => nightly_rate(quote.child_rates, age))
 }
 
+spec fn has_one_rate_each(rates: [ChildRate], ages: [ChildAge]) -> Bool {
+  every age in ages {
+    rates.count(rate => rate.min_age <= age <= rate.max_age) == 1
+  }
+}
+
+// It's one rate and never a sum, so a child who was charged twice wouldn't match it.
 spec fn nightly_rate(rates: [ChildRate], age: Int) -> Int {
-  rates.filter(rate => rate.min_age <= age <= rate.max_age).sum(rate => rate.per_night)
+  claim result >= 0
+
+  rates.filter(rate => rate.min_age <= age <= rate.max_age).first()?.per_night else 0
 }
 
 spec fn owed(charges: [Charge], due: Due, lodging: Int, stay: Stay) -> Int {
@@ -127,6 +147,8 @@ spec fn owed(charges: [Charge], due: Due, lodging: Int, stay: Stay) -> Int {
 }
 
 spec fn exact_cost(amount: Amount, lodging: Int, stay: Stay) -> Int {
+  claim if lodging >= 0 { result >= 0 }
+
   match amount {
     :percent(percent) => (lodging * percent.units + 500_000) / 1_000_000
     :fixed(fixed) => {
