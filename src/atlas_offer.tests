@@ -1,5 +1,5 @@
 import ./price { Price }
-import ./samples { atlas_terms, date, moment, stay_with }
+import ./samples { Minor, Trip, atlas_terms, date, moment, stay_with }
 
 fn priced(terms: Str, stay: Stay = stay_with([])) -> Offer {
   match read("a1", terms, stay) {
@@ -79,4 +79,185 @@ test "no terms can cause a panic" (terms: Terms, nights: [Written; 3]) {
   }
 
   _ = read("a1", json.encode(plausible), stay_with([8]))
+}
+
+// ## Drawn terms, written out as JSON, against a bill that's worked out from SUPPLIERS.md alone
+
+data Draft {
+  place: Place,
+  nightly: [Minor; 4],
+  bands: Bands,
+  taxes: List<DraftTax>,
+  rules: List<DraftRule>,
+} where taxes.size <= 4 and rules.size <= 4
+
+// Two rates for children. Unless `gap` is 0, they overlap or leave out an age.
+data Bands { last_young_age: stay.ChildAge, gap: Gap, young: Minor, older: Minor }
+type Gap = Int where -1 <= it <= 1
+
+data DraftTax { due: Due, levy: Levy }
+type Levy = share(Share) | flat(Flat)
+data Flat { amount: Minor, per: Unit, min_age: stay.ChildAge?, max_nights: NightCount? }
+type Share = Int where 0 <= it <= 100_000  // in thousandths of a percent
+type NightCount = Int where 0 <= it <= 5
+
+data DraftRule { from: DraftDeadline?, forfeit: Forfeit }
+data DraftDeadline { days_before: DaysBefore, hour: Hour, is_half_past: Bool }
+type DaysBefore = Int where 0 <= it <= 16
+type Hour = Int where 0 <= it <= 23
+type Forfeit = nights(NightCount) | share(Share) | amount(Minor)
+
+// In 2027, each place's clocks go forward by an hour at this local time.
+table Place | time_zone: Str     | winter_offset: Duration | summer_from: Str {
+  lisbon    | "Europe/Lisbon"    | 0h                      | "2027-03-28T01:00:00Z"
+  new_york  | "America/New_York" | -5h                     | "2027-03-14T02:00:00Z"
+  delhi     | "Asia/Kolkata"     | 330m                    | "2028-01-01T00:00:00Z"
+}
+
+fn decimal(units: Int, places: Int) -> Text {
+  if places == 0 { return "{units}" }
+  "{units / 10.pow(places)}.{(units % 10.pow(places)).zero_pad(places)}"
+}
+
+fn Draft.source(self, trip: Trip) -> Text {
+  places = trip.currency.places
+  hotel = json.object().put("code", "H1").put("name", "Inn").put("time_zone", @place.time_zone)
+  json.object()
+    .raw("hotel", hotel.finish())
+    .put("room", "Deluxe")
+    .put("board", "RO")
+    .put("currency", trip.currency.code)
+    .raw_list("nightly_rates", @nightly[..trip.nights].map(rate => decimal(rate, places)))
+    .raw_list("child_rates", [
+      band(0, @bands.last_young_age, decimal(@bands.young, places)),
+      band(@bands.first_older_age(), 17, decimal(@bands.older, places)),
+    ])
+    .raw_list("taxes", @taxes.map(tax => tax.source(places)))
+    .raw_list("cancellation", @rules.map(rule => rule.source(places)))
+    .finish()
+}
+
+fn Bands.first_older_age(self) -> Int { @last_young_age + 1 + @gap }
+
+fn band(min_age: Int, max_age: Int, per_night: Str) -> Text {
+  json.object().put("min_age", min_age).put("max_age", max_age).raw("per_night", per_night).finish()
+}
+
+fn DraftTax.source(self, places: Int) -> Text {
+  var fields = "\"name\": \"{@due.name} tax\", \"due\": \"{@due.name}\""
+  match @levy {
+    :share(share) => fields.add(", \"percent\": {decimal(share, 3)}")
+    :flat(flat) => {
+      fields.add(", \"amount\": {decimal(flat.amount, places)}, \"per\": \"{flat.per.name}\"")
+      if flat.min_age is some(age) { fields.add(", \"min_age\": {age}") }
+      if flat.max_nights is some(nights) { fields.add(", \"max_nights\": {nights}") }
+    }
+  }
+
+  "\{{fields}\}"
+}
+
+fn DraftRule.source(self, places: Int) -> Text {
+  penalty = match @forfeit {
+    :nights(count) => json.object().put("nights", count)
+    :share(share) => json.object().raw("percent", decimal(share, 3))
+    :amount(amount) => json.object().raw("amount", decimal(amount, places))
+  }
+
+  rule = json.object().raw("penalty", penalty.finish())
+  deadline = @from else return rule.finish()
+  at = "{deadline.hour.zero_pad(2)}:{if deadline.is_half_past { "30" } else { "00" }}"
+  from = json.object().put("days_before", deadline.days_before).put("at", at)
+  rule.raw("from", from.finish()).finish()
+}
+
+fn share_of(amount: Int, share: Share) -> Int {
+  exact = amount * share
+  exact / 100_000 + if exact % 100_000 >= 50_000 { 1 } else { 0 }
+}
+
+// What's paid at booking and at the hotel, counted night by night and guest by guest.
+fn Draft.bill(self, trip: Trip) -> (Int, Int)? {
+  var lodging = 0
+  for night in 0..trip.nights {
+    lodging += @nightly[night]
+    for age in trip.child_ages {
+      is_young = age <= @bands.last_young_age
+      if is_young == (age >= @bands.first_older_age()) { return none }
+      lodging += if is_young { @bands.young } else { @bands.older }
+    }
+  }
+
+  var at_booking = lodging, at_hotel = 0
+  for tax in @taxes {
+    cost = match tax.levy {
+      :share(share) => share_of(lodging, share)
+      :flat(flat) => flat.cost(trip)
+    }
+
+    if tax.due is :at_booking { at_booking += cost }
+    if tax.due is :at_hotel { at_hotel += cost }
+  }
+
+  (at_booking, at_hotel)
+}
+
+fn Flat.cost(self, trip: Trip) -> Int {
+  var nights = trip.nights, guests = Int(trip.adults)
+  if @max_nights is some(most) and most < nights { nights = most }
+  for age in trip.child_ages {
+    if age >= (@min_age else 0) { guests += 1 }
+  }
+
+  match @per {
+    :stay => @amount
+    :night => @amount * nights
+    :guest => @amount * guests
+    :guest_night => @amount * guests * nights
+  }
+}
+
+fn DraftRule.begins(self, place: Place) -> Moment {
+  deadline = @from else return moment("2000-01-01T00:00:00Z")
+  local = moment("2027-03-29T00:00:00Z")
+    - 24h * deadline.days_before
+    + 1h * deadline.hour
+    + if deadline.is_half_past { 30m } else { 0m }
+  local - place.winter_offset - if local >= moment(place.summer_from) { 1h } else { 0h }
+}
+
+fn Draft.cost_to_cancel(self, trip: Trip, paid: Int, when: Moment) -> Int {
+  begun = @rules.filter(rule => rule.begins(@place) <= when).map(rule => {
+    cost = match rule.forfeit {
+      :nights(count) => @nightly[..min(count, trip.nights)].sum()
+      :share(share) => share_of(paid, share)
+      :amount(amount) => Int(amount)
+    }
+
+    (rule.begins(@place), cost)
+  })
+
+  (_, cost) = begun.max() else return 0
+  cost
+}
+
+test "drawn terms get the total and the penalties of a plain bill" (draft: Draft, trip: Trip) {
+  listing = read("a1", draft.source(trip), trip.stay())
+  (at_booking, at_hotel) = draft.bill(trip) else {
+    expect listing is :unusable(reason) and reason.contains("exactly one rate")
+    return
+  }
+
+  :priced(found) = listing else panic("{listing}")
+  expect found.price.total == at_booking + at_hotel and found.price.at_hotel == at_hotel
+  expect found.hotel_charges
+    == List.filled(draft.taxes.count(tax => tax.due is :at_hotel), Text("at_hotel tax"))
+
+  // These are all the moments at which either the model's penalty or the policy's can change.
+  changes =
+    draft.rules.map(rule => rule.begins(draft.place)) + found.policy.steps.map(step => step.from)
+  today = samples.day(0)
+  for when in ([today] + changes.flat_map(at => [at - 1us, at])).filter(at => at >= today) {
+    expect found.policy.penalty_at(when) == draft.cost_to_cancel(trip, at_booking, when)
+  }
 }

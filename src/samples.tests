@@ -22,6 +22,30 @@ pub fn stay_with(child_ages: List<ChildAge>) -> Stay {
   }
 }
 
+// A stay for a test to draw. It always begins on 2027-03-29.
+pub data Trip { nights: Nights, adults: Party, child_ages: ChildAges, currency: Coin }
+pub type Nights = Int where 1 <= it <= 4
+pub type Party = Int where 1 <= it <= 3
+pub type ChildAges = List<ChildAge> where it.size <= 3
+
+pub table Coin | code: Str | places: Int {
+  euro         | "EUR"     | 2
+  yen          | "JPY"     | 0
+  dinar        | "KWD"     | 3
+}
+
+pub fn Trip.stay(self) -> Stay {
+  Stay {
+    ..stay_with(@child_ages),
+    check_out: date(["2027-03-30", "2027-03-31", "2027-04-01", "2027-04-02"][@nights - 1]),
+    adults: u16(@adults),
+    currency: @currency.code,
+  }
+}
+
+// An amount for a test to draw, in the currency's smallest unit.
+pub type Minor = Int where 0 <= it <= 99_999
+
 pub fn day(number: Int) -> Moment { date("2027-03-01").start_of_day() + 24h * number }
 
 // Each pair is a day and the penalty from that day on.
