@@ -51,6 +51,14 @@ test "a penalty can be an amount, more nights than the stay has, or in force fro
   expect at_once.policy.penalty_at(moment("2020-01-01T00:00:00Z")) == 100_00
 }
 
+test "a rule with a deadline follows the one from booking, however long ago the deadline was" {
+  days = each(30, 9_999, 99_999, 700_000)
+  terms = atlas_terms
+    .replace(`"from": {"days_before": 2, "at": "18:00"}, `, "")
+    .replace(`"days_before": 0`, "\"days_before\": {days}")
+  expect priced(terms).policy.penalty_at(samples.day(0)) == 349_80
+}
+
 test "an offer with no beds is priced, but unclear" {
   expect priced(atlas_terms.replace(`"beds": "King",`, "")).room.kind is none
 }

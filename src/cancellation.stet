@@ -8,8 +8,13 @@ pub data Step { from: Moment, penalty: Cents }
 // together, the costlier one applies.
 pub data Policy { steps: List<Step> }
 
-// A step that's already in force, as for an offer that's never refundable.
-pub fn from_booking(penalty: Cents) -> Step { Step { from: Moment.epoch(), penalty } }
+// A step that's already in force, as for an offer that's never refundable. It begins at the first
+// moment there is, so that it can't override a step whose deadline passed long ago.
+pub fn from_booking(penalty: Cents) -> Step {
+  claim result.penalty == penalty and every moment: Moment { result.from <= moment }
+
+  Step { from: Moment.epoch() - Duration.from_seconds(Int.max_value()), penalty }
+}
 
 fn Step.overrides(self, other: Step) -> Bool {
   @from > other.from or (@from == other.from and @penalty > other.penalty)
