@@ -43,6 +43,11 @@ fn read_group(words: [Str]) -> (Size, Bed)? {
   (count else 1, bed)
 }
 
+// Reads a number in a room's name, where it may be any size.
+pub fn number(word: Str) -> Int? {
+  count_named(word) else word.trim_suffix("x").parse_digits(10)
+}
+
 table count_named(word: Str) -> Size? {
   "1" or "1x" or "one" or "a" => 1
   "2" or "2x" or "two"        => 2

@@ -25,14 +25,11 @@ fn kind_of(name: Str, bed_description: Str) -> Kind? {
 
   // An unknown word may depend on its neighbors, as in "balcony, no sea view", so a name that has
   // one only matches a name with the same words in the same order.
-  Kind { beds: found, features: known_features(words) else [words.join(" ")] }
+  Kind { beds: found, features: known_features(words) else [whole_name(words)] }
 }
 
 // These leave the choice of room or beds to the hotel.
-const hedges: List<Text> = ["or", "/", "run", "roh", "request", "availability", "assigned"]
-
-const fillers: List<Text> = ["room", "with", "and", "a", "bed", "beds", "size"]
-const bed_words: List<Text> = ["king", "queen", "double", "twin", "single"]
+const hedges: List<Text> = ["or", "/", "|", "run", "roh", "request", "availability", "assigned"]
 
 // These mean the same wherever they come in a name.
 const features: List<Text> = [
@@ -42,13 +39,37 @@ const features: List<Text> = [
 ]
 
 fn plain_words(name: Str) -> List<Text> {
-  text =
-    " {unicode.lower(name)}".replace(" w/o", " without ").replace(" w/", " ").replace("/", " / ")
-  unicode
-    .split_where(text, c => c.is_space() or c is ',' | '-' | '(' | ')' | '.' | '&')
-    .filter(word => not word.is_empty())
-    .flat_map(word => spelled_out(word).words().map(each => Text(each)))
-    .filter(word => not fillers.has(word))
+  text = " {unicode.lower(name)} ".replace(" w/o ", " without ").replace(" w/", " with ")
+  var words =
+    spaced(text).words().list().flat_map(word => spelled_out(word).words().map(each => Text(each)))
+
+  // Only a view is the same of either. A hotel can have both an Ocean Wing and a Sea Wing.
+  for at in 1..words.size {
+    if words[at - 1] == "ocean" and words[at] == "view" { words[at - 1] = "sea" }
+  }
+
+  words
+}
+
+// Drops the marks that only separate words, and makes each other mark a word of its own, so that it
+// can't hide the word beside it.
+fn spaced(text: Str) -> Text {
+  chars = text.char_list()
+  var out = ""
+  for at, c in chars {
+    is_in_number = c is '-' | '.' and chars.get(at + 1) is some('0'..='9')
+    if c is 'a'..='z' | '\'' | '’' {
+      out.push_char(c)
+    } else if c.is_space() or (c is ',' | '-' | '(' | ')' | '.' and not is_in_number) {
+      out.push(' ')
+    } else if unicode.is_punctuation_or_symbol(c) {
+      out.add(" {c} ")
+    } else {
+      out.push_char(c)
+    }
+  }
+
+  out
 }
 
 table spelled_out(word: Str) -> Str {
@@ -65,7 +86,7 @@ table spelled_out(word: Str) -> Str {
   "twn"                    => "twin"
   "sgl"                    => "single"
   "vw"                     => "view"
-  "ocean"                  => "sea"
+  "&"                      => "and"
   "seaview" or "oceanview" => "sea view"
   "nonsmoking"             => "non smoking"
   else                     => word
@@ -83,19 +104,42 @@ fn contradicts(word: Str, found: [Bed]) -> Bool {
   }
 }
 
-// Returns the features in a fixed order, or none if a word is neither part of one nor about beds.
+// Returns the features in a fixed order, or none if a word is neither part of one nor a filler.
 fn known_features(words: [Text]) -> List<Text>? {
-  var found = List<Text>(), rest = words
-  while rest.first() is some(word) {
-    if rest.get(1) is some(next) and features.has("{word} {next}") {
+  var found = List<Text>(), at = 0
+  while words.get(at) is some(word) {
+    if words.get(at + 1) is some(next) and features.has("{word} {next}") {
       found.push("{word} {next}")
-      rest = rest[2..]
+      at += 2
       continue
     }
 
-    if features.has(word) { found.push(word) } else if not bed_words.has(word) { return none }
-    rest = rest[1..]
+    if features.has(word) { found.push(word) } else if not is_filler(words, at) { return none }
+    at += 1
   }
 
   found.sorted()
+}
+
+// Whether a word says nothing, or only repeats the beds. Some depend on their place: "A" can name a
+// wing, and a "Standard Bed" or a "Single Bed" can be one bed in a shared room.
+fn is_filler(words: [Text], at: Size) -> Bool {
+  match words[at] {
+    "room" | "with" | "and" | "king" | "queen" | "double" | "twin" | "single" => true
+    "a" => words[..at].last() is some("with" | "and") and at + 1 < words.size
+    "size" => words[..at].last() is some("king" | "queen" | "double")
+    "bed" | "beds" => words[..at].last() is some("king" | "queen" | "double" | "twin" | "size")
+    else => false
+  }
+}
+
+// Leaves out only a closing "room", and not where it's counted or means a dormitory to oneself.
+fn whole_name(words: [Text]) -> Text {
+  if words is [.., before, "room"]
+      and before is not "dormitory" | "dorm"
+      and beds.number(before) is none {
+    return words[..words.size - 1].join(" ")
+  }
+
+  words.join(" ")
 }

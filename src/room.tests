@@ -8,6 +8,8 @@ test "abbreviations, word order and words about the beds don't hide a match" {
     "Sea-view deluxe room",
     "Deluxe Double w/ seaview",
     "Deluxe Room (Sea View)",
+    "Deluxe w/ocean view",
+    "Deluxe Room with a King-size Bed & a Sea View",
   )
   expect same_with_a_king("Deluxe King Room with Sea View", other)
 }
@@ -35,6 +37,26 @@ test "a name with an unknown word has to match in order" {
   expect not same_with_a_king("海景房", "城景房")
 }
 
+test "a small word isn't dropped where it tells two rooms apart" {
+  (name, other) = each(
+    ("Suite A", "Suite"),
+    ("Suite A with Balcony", "Suite with Balcony"),
+    ("Loft A", "Loft"),
+    ("Bed in dormitory", "Room in dormitory"),
+    ("Dormitory Room", "Dormitory"),
+    ("Standard Bed", "Standard Room"),
+    ("Standard Single Bed", "Standard Single Room"),
+    ("Family Size Room", "Family Room"),
+    ("Garden Room with a View", "Garden View Room"),
+    ("Apartment, 2 room", "Apartment 2"),
+    ("Ocean Wing", "Sea Wing"),
+    ("Studio, level -1", "Studio, level 1"),
+    ("Suite 1-2", "Suite 1.2"),
+  )
+  expect Room(name, "1 single").kind is not none and Room(other, "1 single").kind is not none
+  expect not Room(name, "1 single").is_same_as(Room(other, "1 single"))
+}
+
 test "the same name with other beds is another room" {
   expect not Room("Deluxe", "1 king").is_same_as(Room("Deluxe", each("1 queen", "2 kings")))
 }
@@ -51,6 +73,9 @@ test "an unclear room isn't even the same as one that's described in the same wo
     ("Sea view/city view", "1 king"),
     ("Run of House", "1 king"),
     ("King (subject to availability)", "1 king"),
+    ("Sea view [on request]", "1 king"),
+    ("Standard Twin; Sea View", "1 king"),
+    ("Standard Double|Twin", "1 double"),
   )
   expect not Room(name, bed_description).is_same_as(Room(name, bed_description))
 }
@@ -58,4 +83,93 @@ test "an unclear room isn't even the same as one that's described in the same wo
 test "a room with no bed description is unclear, whatever its name" (name: Text) {
   expect Room(name, "").kind is none
   _ = Room(name, "1 king")
+}
+
+// ## Drawn rooms, whose meaning is known before they're put into words
+
+// Each part of a name has one of these meanings. A "|" separates the ways to word the same one, and
+// a "?" marks those that the program isn't expected to understand.
+const parts: List<List<Text>> = [
+  ["", "Standard|STD", "Superior|sup.", "Deluxe|DLX", "Executive|Exec", "Classic", "?Deluxe+"],
+  [
+    "Room|RM|",
+    "Suite|STE",
+    "Junior Suite|Jr. Ste",
+    "Studio",
+    "?Loft",
+    "?Bed",
+    "?Dormitory",
+    "?Bed in dormitory",
+    "?Room in dormitory",
+  ],
+  ["", "?A", "?B", "?level 1", "?level -1", "?海景"],
+  [
+    "",
+    "Sea View|OCEAN VW|with a seaview|(sea-view)",
+    "City View|w/ city vw",
+    "Garden View",
+    "?Partial Sea View",
+    "?w/o Sea View|?without ocean view",
+    "?with a View",
+  ],
+  ["", "Balcony|w/balcony|and a balcony", "Terrace|& terrace", "?no balcony"],
+  ["", "Smoking", "Non-smoking|NONSMOKING"],
+]
+
+const bed_choices: List<Text> = [
+  "1 king|King bed",
+  "1 queen|one QN",
+  "2 queens|queen + queen",
+  "1 double|a full-size bed",
+  "1 single|SGL",
+  "2 singles|2 x twin beds",
+  "1 king and a sofa bed|Sofabed, KNG",
+]
+
+// There's one for each part of the name, and the last is for the beds. Each wraps around.
+type Picks = [u8; 7]
+
+fn meanings_of(part: Int) -> List<Text> { parts.get(part) else bed_choices }
+
+fn wording(meanings: Picks, styles: Picks, part: Int) -> Text {
+  choices = meanings_of(part)
+  ways = choices[meanings[part] % choices.size].split('|').list()
+  ways[styles[part] % ways.size]
+}
+
+fn worded(meanings: Picks, styles: Picks) -> Room {
+  name = [0, 1, 2, 3, 4, 5].map(part => wording(meanings, styles, part).replace("?", "")).join(" ")
+  Room(name, wording(meanings, styles, 6))
+}
+
+test "rooms that differ in any one way are never the same, however they're worded" (
+  meanings: Picks,
+  styles: Picks,
+  other_styles: Picks,
+) {
+  room = worded(meanings, styles)
+  expect room.is_same_as(room)
+  for part in 0..meanings.size {
+    count = meanings_of(part).size
+    for meaning in 0..count {
+      if meaning == meanings[part] % count { continue }
+      var changed = meanings
+      changed[part] = u8(meaning)
+      expect not room.is_same_as(worded(changed, styles))
+      expect not room.is_same_as(worded(changed, other_styles))
+    }
+  }
+}
+
+test "a room that's described in known words is the same, however it's worded" (
+  drawn: Picks,
+  styles: Picks,
+  other_styles: Picks,
+) {
+  var meanings = drawn
+  for part in 0..meanings.size {
+    if wording(meanings, styles, part).starts_with("?") { meanings[part] = 0 }
+  }
+
+  expect worded(meanings, styles).is_same_as(worded(meanings, other_styles))
 }
