@@ -1,4 +1,5 @@
-// Reads a description of a room's beds, such as "1 king bed and a sofa bed".
+// Reads a description of a room's beds, such as "1 king bed and a sofa bed", and checks the room's
+// name against it.
 import unicode
 
 pub type Bed = king | queen | double | single | sofa | bunk
@@ -43,10 +44,8 @@ fn read_group(words: [Str]) -> (Size, Bed)? {
   (count else 1, bed)
 }
 
-// Reads a number in a room's name, where it may be any size.
-pub fn number(word: Str) -> Int? {
-  count_named(word) else word.trim_suffix("x").parse_digits(10)
-}
+// Reads a number in a room's name, where it may be larger than in a description of beds.
+pub fn number(word: Str) -> u32? { u32.of(try (count_named(word) else word.parse_digits(10))) }
 
 table count_named(word: Str) -> Size? {
   "1" or "1x" or "one" or "a" => 1
@@ -71,4 +70,86 @@ table bed_named(word: Str) -> Bed? {
 // Returns words such as "1 king + 2 single".
 pub fn describe(beds: [Bed]) -> Text {
   beds.chunks_by(bed => bed).map(same => "{same.size} {same[0].name}").join(" + ")
+}
+
+// ## The beds that a room's name promises
+
+// Whether a name, given as its plain words, promises other beds than those that were found.
+pub fn are_contradicted(found: [Bed], words: [Text]) -> Bool {
+  var promises = List<Promise>()
+  for at, word in words {
+    if not suits(word, found) or miscounts(words, at, found) { return true }
+    promise = promise_at(words, at) else continue
+
+    // In "Double Room with King Bed", the first word is the type of room, and not one more bed.
+    is_room_type = promise.is_bare and words.get(at + 1) is some("room" | "suite" | "with")
+    promises.push(
+      if is_room_type and promises.is_empty() { Promise { ..promise, count: 0 } } else { promise }
+    )
+  }
+
+  not are_kept(promises, found)
+}
+
+// Whether a word that's a type of room fits the beds. Any other word does.
+fn suits(word: Str, found: [Bed]) -> Bool {
+  match word {
+    "king" => found.has(:king)
+    "queen" => found.has(:queen)
+    "double" => found.any(is_for_two)
+    "twin" => found.count(bed => bed is :single) >= 2
+    "single" => found is [:single]
+    "bunk" => found.has(:bunk)
+    else => true
+  }
+}
+
+fn is_for_two(bed: Bed) -> Bool { bed is :king | :queen | :double }
+
+// Checks words that count all the beds, as in "2 beds".
+fn miscounts(words: [Text], at: Size, found: [Bed]) -> Bool {
+  if words[at] is not "bed" | "beds" { return false }
+  if number_before(words, at) is some(count) { return count != found.size }
+  words[at] == "beds" and found.size < 2
+}
+
+// `count` is the least that the words can mean, unless they give a number. A bare word is one with
+// no number, plural or "bed", such as "Double".
+data Promise { bed: Bed, count: Int, is_numbered: Bool, is_bare: Bool }
+
+fn promise_at(words: [Text], at: Size) -> Promise? {
+  word = words[at]
+  bed = try bed_named(word.trim_suffix("s"))
+  given = number_before(words, at)
+  noun = words.get(if words.get(at + 1) is some("size" | "sized") { at + 2 } else { at + 1 })
+  is_plural = word.ends_with("s") or noun is some("beds")
+  is_bare = given is none and not is_plural and noun is not some("bed")
+
+  // A full sea view isn't a bed, and a sofa needn't be.
+  if is_bare and word is "full" | "sofa" { return none }
+  Promise {
+    bed,
+    count: given else (if is_plural { 2 } else { 1 }),
+    is_numbered: given is not none,
+    is_bare,
+  }
+}
+
+fn number_before(words: [Text], at: Size) -> u32? {
+  before = words[..if words[..at].last() is some("x") { at - 1 } else { at }]
+  number(try before.last())
+}
+
+// Each bed that's promised has to be a bed of its own, so "Double Double" needs two.
+fn are_kept(promises: [Promise], found: [Bed]) -> Bool {
+  // A bare "Double" is met by any bed for two, so it's only counted along with all of those.
+  for bed in Bed.all {
+    same = promises.filter(each => each.bed == bed and not (each.is_bare and bed is :double))
+    (promised, there) = (same.sum(each => each.count), found.count(each => each == bed))
+    if promised > there or (promised < there and same.any(each => each.is_numbered)) {
+      return false
+    }
+  }
+
+  promises.filter(each => is_for_two(each.bed)).sum(each => each.count) <= found.count(is_for_two)
 }

@@ -21,7 +21,7 @@ pub fn Room.is_same_as(self, other: Room) -> Bool { @kind is not none and @kind 
 fn kind_of(name: Str, bed_description: Str) -> Kind? {
   found = try beds.read(bed_description)
   words = plain_words(name)
-  if words.any(word => hedges.has(word) or contradicts(word, found)) { return none }
+  if words.any(word => hedges.has(word)) or beds.are_contradicted(found, words) { return none }
 
   // An unknown word may depend on its neighbors, as in "balcony, no sea view", so a name that has
   // one only matches a name with the same words in the same order.
@@ -66,6 +66,7 @@ fn spaced(text: Str) -> Text {
       out.add(" {c} ")
     } else {
       out.push_char(c)
+      if c.is_digit() and chars.get(at + 1) is some('a'..='z') { out.push(' ') }  // as in 2QN
     }
   }
 
@@ -90,18 +91,6 @@ table spelled_out(word: Str) -> Str {
   "seaview" or "oceanview" => "sea view"
   "nonsmoking"             => "non smoking"
   else                     => word
-}
-
-// Whether a word in a room's name promises other beds than those that were described.
-fn contradicts(word: Str, found: [Bed]) -> Bool {
-  match word {
-    "king" => not found.has(:king)
-    "queen" => not found.has(:queen)
-    "double" => not found.any(bed => bed is :king | :queen | :double)
-    "twin" => found.count(bed => bed is :single) < 2
-    "single" => found is not [:single]
-    else => false
-  }
 }
 
 // Returns the features in a fixed order, or none if a word is neither part of one nor a filler.

@@ -80,6 +80,41 @@ test "an unclear room isn't even the same as one that's described in the same wo
   expect not Room(name, bed_description).is_same_as(Room(name, bed_description))
 }
 
+test "a name that promises other beds, or more of them, makes a room unclear" {
+  (name, bed_description) = each(
+    ("Double Double", "1 double"),
+    ("DBL-DBL Room", "1 king"),
+    ("Queen Queen Room", "1 queen"),
+    ("Double Queen", "1 queen"),
+    ("Deluxe, King Beds", "1 king"),
+    ("Deluxe, Queens", "1 queen"),
+    ("Deluxe, Two Queens", "1 king"),
+    ("Deluxe 2QN", "1 queen"),
+    ("Deluxe, 1 Queen", "2 queens"),
+    ("Deluxe, 2 Beds", "1 king"),
+    ("Deluxe, Double Bed", "1 king"),
+    ("Deluxe, Full Bed", "1 queen"),
+    ("King with Sofa Bed", "1 king"),
+    ("Bunk Room", "2 singles"),
+    ("Dormitory, 8 bunk beds", "4 bunks"),
+  )
+  expect Room(name, bed_description).kind is none
+}
+
+test "a name that agrees with its beds leaves a room clear" {
+  (name, bed_description) = each(
+    ("Double Double", "2 doubles"),
+    ("Double Room with Double Bed", "1 double"),
+    ("Double with a King Bed", "1 king"),
+    ("Queen Room", "2 queens"),
+    ("Twin Room, 2 Beds", "2 singles"),
+    ("King with Sofa", "1 king"),
+    ("King, Full Sea View", "1 king"),
+    ("Queen's Suite", "1 king"),
+  )
+  expect Room(name, bed_description).kind is not none
+}
+
 test "a room with no bed description is unclear, whatever its name" (name: Text) {
   expect Room(name, "").kind is none
   _ = Room(name, "1 king")
@@ -172,4 +207,50 @@ test "a room that's described in known words is the same, however it's worded" (
   }
 
   expect worded(meanings, styles).is_same_as(worded(meanings, other_styles))
+}
+
+// ## Drawn beds, and a name that lists some too
+
+type Beds = List<Bed> where 1 <= it.size <= 4
+
+// The ways to name two queens: "2 queen beds", "two x QN" and "queen bed and queen bed".
+type Phrasing = numbered | abbreviated | one_by_one
+
+fn phrase(listed: [Bed], phrasing: Phrasing) -> Text {
+  Bed.all
+    .filter(bed => listed.has(bed))
+    .map(bed => {
+      count = listed.count(each => each == bed)
+      short = ["KNG", "QN", "DBL", "SGL", "sofabed", "bunk"][Int(bed)]
+      match phrasing {
+        :numbered => "{count} {bed.name} {if count == 1 { "bed" } else { "beds" }}"
+        :abbreviated => "{["one", "two", "three", "four"][count - 1]} x {short}"
+        :one_by_one => List.filled(count, "{bed.name} bed").join(" and ")
+      }
+    })
+    .join(" and ")
+}
+
+fn expect_judged(promised: [Bed], actual: [Bed], phrasing: Phrasing, opening: Str) {
+  is_kept = promised.all(bed => {
+    (asked, given) = (promised.count(each => each == bed), actual.count(each => each == bed))
+    if phrasing is :one_by_one { asked <= given } else { asked == given }
+  })
+
+  // A name that says "single" is only trusted of a room for one.
+  is_doubted = promised.has(:single) and actual.size > 1
+  room = Room("{opening}{phrase(promised, phrasing)}", phrase(actual, :numbered))
+  expect (room.kind is not none) == (is_kept and not is_doubted)
+}
+
+test "a room is unclear just when its name lists beds that it doesn't have" (
+  actual: Beds,
+  other: Beds,
+  extra: Bed,
+  phrasing: Phrasing,
+) {
+  opening = each("", "Deluxe Room with ", "Alfama Loft: ")
+  for promised in [actual, other, actual[1..] + [extra], actual.first_items(3) + [extra]] {
+    expect_judged(promised, actual, phrasing, opening)
+  }
 }
