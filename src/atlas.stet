@@ -19,20 +19,26 @@ data Question is Json {
 }
 
 data Search is Json { id: Text }
-data News is Json { done: Bool, changes: List<Entry> }
 
-// An offer's terms are read separately, so that one bad offer doesn't spoil the reply.
-type Entry = offer(Offered) | withdrawal(Withdrawn)
+// Each entry is read separately, so that a bad one can't hide a withdrawal beside it.
+data Reply is Json { done: Bool, changes: List<RawJson> }
+
+type Entry = offer(Offered) | withdrawal(Heading)
 data Offered { number: Size, id: Text, terms: RawJson }
-data Withdrawn { number: Size, id: Text }
 Entry is Json { tag = :member("type") }
+
+// What every entry has, whatever its type.
+data Heading is Json { number: Size, id: Text }
+
+// A reply's readable changes, in order. `flaw` says why some other entry couldn't be read.
+data News { changes: List<Change>, is_done: Bool, flaw: Text? }
 
 pub fn search(api: web.Client, stay: Stay, deadline: Duration) -> Findings {
   var started: Text? = none
   polling.poll(:atlas, deadline, book => {
     search_id = started else start(api, stay)
     started = search_id
-    take_news(api, search_id, stay, edit book)
+    take_in(fetch_news(api, search_id, book.revision, stay), edit book)
   })
 }
 
@@ -49,22 +55,40 @@ fn start(api: web.Client, stay: Stay) -> Text {
   polling.fetch<Search>(api, "/searches", web.Request { method: "POST", body: :json(question) }).id
 }
 
-fn take_news(api: web.Client, search_id: Str, stay: Stay, edit book: Book) -> Progress {
-  news = polling.fetch<News>(api, "/searches/{search_id}/changes?after={book.revision}")
-  for change in news.changes.map(entry => entry.change(stay)).sorted_by(each => each.number) {
-    book.apply(change) catch e { fail polling.unreadable("{e}") }
-  }
+fn take_in(news: News, edit book: Book) -> Progress {
+  for change in news.changes { book.apply(change) }
 
-  if news.done { :finished } else { :searching }
+  if news.flaw is some(reason) { fail polling.unreadable(reason) }
+  book.require_no_gap() catch e { fail polling.unreadable("{e}") }
+  if news.is_done { :finished } else { :searching }
 }
 
-fn Entry.change(self, stay: Stay) -> Change {
-  match self {
+fn fetch_news(api: web.Client, search_id: Str, after: Size, stay: Stay) -> News {
+  reply = polling.fetch<Reply>(api, "/searches/{search_id}/changes?after={after}")
+  var changes = List<Change>(), flaw: Text? = none
+  for entry in reply.changes {
+    changes.push(read_change(entry, stay) catch e {
+      flaw = "a change: {e}"
+      continue
+    })
+  }
+
+  News { changes: changes.sorted_by(change => change.number), is_done: reply.done, flaw }
+}
+
+fn read_change(source: RawJson, stay: Stay) -> Change {
+  entry = source.decode<Entry>() catch e {
+    // Whatever else it meant to say, the offer that it names has changed.
+    heading = source.decode<Heading>()
+    return Change { number: heading.number, id: heading.id, listing: :unusable("{e}") }
+  }
+
+  match entry {
     :offer(Offered { number, id, terms }) => Change {
       number,
       id,
       listing: atlas_offer.read(id, terms.text(), stay),
     }
-    :withdrawal(Withdrawn { number, id }) => Change { number, id, listing: none }
+    :withdrawal(Heading { number, id }) => Change { number, id, listing: none }
   }
 }

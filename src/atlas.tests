@@ -65,3 +65,47 @@ test "one unreadable offer doesn't spoil the others" {
   findings = run(edit http)
   expect findings.ids() == ["b"] and findings.book.unusable().size == 1
 }
+
+// Entries that don't say which change they are, or to which offer.
+fn unreadable_entry() -> Text {
+  each("null", `{}`, `{"type": "withdrawal", "number": 4}`, `{"type": "offer", "id": "z"}`)
+}
+
+test "a withdrawal counts whatever else is in its reply, and the search isn't taken as done" {
+  (good, bad) = (atlas_withdrawn(3, "a"), unreadable_entry())
+  var http = fake([
+    news(false, [atlas_offered(1, "a"), atlas_offered(2, "b")]),
+    news(true, if each(true, false) { [good, bad] } else { [bad, good] }),
+  ])
+  findings = run(edit http, 700ms)
+  expect findings.ids() == ["b"]
+  expect findings.outcome is :out_of_time(some(reason)) and reason.starts_with("its reply can't")
+}
+
+test "a withdrawal or a replacement after a gap still ends the old offer" {
+  var http = fake([
+    news(false, [atlas_offered(1, "a"), atlas_offered(2, "b"), atlas_offered(3, "c")]),
+    news(true, [atlas_withdrawn(5, "a"), atlas_offered(6, "b")]),
+  ])
+  findings = run(edit http, 700ms)
+  expect findings.ids() == ["c"]
+  expect findings.book.unusable() == [("b", "its latest change came out of order")]
+}
+
+test "filling a gap doesn't bring back an offer that's known to be withdrawn, or end the search" {
+  var http = fake([news(false, [atlas_withdrawn(3, "a")]), news(true, [atlas_offered(1, "a")])])
+  findings = run(edit http, 700ms)
+  expect findings.ids() == []
+  expect findings.outcome == :out_of_time("its reply can't be used: change 2 is missing")
+}
+
+test "a change that names its offer ends the old one, even if the rest can't be read" {
+  entry: Text = each(
+    `{"type": "offer", "number": 2, "id": "a"}`,
+    `{"type": "repricing", "number": 2, "id": "a"}`,
+  )
+  var http = fake([news(true, [atlas_offered(1, "a"), entry, atlas_offered(3, "b")])])
+  findings = run(edit http)
+  expect findings.outcome == :finished and findings.ids() == ["b"]
+  expect findings.book.unusable() is [("a", _)]
+}

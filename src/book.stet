@@ -6,8 +6,14 @@ import ./offer { Offer }
 // earlier version just as a priced offer does.
 pub type Listing = priced(Offer) | unusable(Text)
 
-// `revision` is the supplier's number for the last news that was taken in.
-pub type Book { pub readonly revision: Size = 0, pub readonly listings: Map<Text, Listing> = Map() }
+pub type Book {
+  // The supplier's number for the last news that was taken in with nothing missing before it.
+  pub readonly revision: Size = 0,
+  pub readonly listings: Map<Text, Listing> = Map(),
+
+  // For each offer that has had a change, the highest number that any of them had.
+  last_numbers: Map<Text, Size> = Map(),
+}
 
 pub fn Book.new() -> Book { Book {} }
 
@@ -20,28 +26,52 @@ MissedChange is Shown {
   fn text(self) -> Text { "change {@number} is missing" }
 }
 
+// Changes can come in any order, and any number of times.
 pub fn Book.apply(edit self, change: Change) {
-  // A change that's skipped might be a withdrawal, so nothing after it is taken in.
-  claim fails == (change.number > old @revision + 1)
+  spec is_in_turn = change.number == old @revision + 1
+  claim @revision == if is_in_turn { change.number } else { old @revision }
 
-  // A repeat of old news can't bring an offer back.
-  claim if change.number != old @revision + 1 { identical(self, old self) }
+  // The next change is taken in, unless a later one to the same offer has already come.
+  claim if is_in_turn and change.number >= (old self).last_number(change.id) {
+    @listings.get(change.id) == change.listing
+  }
 
-  claim if change.number == old @revision + 1 {
-    @revision == change.number and @listings.get(change.id) == change.listing
+  // No other change can bring an offer in, or back.
+  claim if not is_in_turn and @listings.get(change.id) is some(:priced(_)) {
+    identical(self, old self)
+  }
+
+  // A repeat changes nothing.
+  claim if not is_in_turn and change.number <= (old self).last_number(change.id) {
+    identical(self, old self)
   }
 
   claim every id: Text {
     id == change.id or @listings.get(id) == (old @listings).get(id)
   }
 
-  if change.number <= @revision { return }
-  if change.number > @revision + 1 { fail MissedChange { number: @revision + 1 } }
+  is_next = change.number == @revision + 1
+  if is_next { @revision = change.number }
 
-  @revision = change.number
+  // Even out of turn, a later change shows that the offer isn't what it was. Its new terms wait
+  // until the supplier sends them again in turn.
+  last = @last_number(change.id)
+  if change.number < last or (change.number == last and not is_next) { return }
+
+  @last_numbers[change.id] = change.number
   match change.listing {
-    some(listing) => @listings[change.id] = listing
+    some(listing) if is_next => @listings[change.id] = listing
+    some(_) => @listings[change.id] = :unusable("its latest change came out of order")
     none => _ = @listings.swap_remove(change.id)
+  }
+}
+
+fn Book.last_number(self, id: Str) -> Size { @last_numbers.get(id) else 0 }
+
+// A change that's missing might be a withdrawal, so the book isn't complete without it.
+pub fn Book.require_no_gap(self) {
+  if @last_numbers.any((_, number) => number > @revision) {
+    fail MissedChange { number: @revision + 1 }
   }
 }
 

@@ -31,7 +31,15 @@ test "a repeated change doesn't bring back a withdrawn offer" {
 }
 
 test "a gap in the changes is noticed" {
-  expect book_after([put(1, "a", 100), put(3, "b", 100)]) fails MissedChange { number: 2 }
+  changes = [put(1, "a", 100), put(3, "b", 100), withdraw(2, "a"), put(3, "b", 100)]
+  expect book_after(changes[..2]).require_no_gap() fails MissedChange { number: 2 }
+  expect book_after(changes).require_no_gap() succeeds
+  expect book_after(changes).offers() == [king("b", 100)]
+}
+
+test "a withdrawal counts even if its number was used before" {
+  expect book_after([put(1, "a", 100), put(2, "b", 100), withdraw(2, "a")]).offers()
+    == [king("b", 100)]
 }
 
 test "a replacement that can't be used still ends the old offer" {
