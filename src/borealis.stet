@@ -9,34 +9,49 @@ import ./stay { Stay }
 
 pub fn from_env() -> web.Client { web.from_env(url: "BOREALIS_URL", bearer: "BOREALIS_TOKEN") }
 
-data Snapshot is Json { revision: Size, status: Status, properties: List<Property> }
+// Each hotel and each rate is read separately, so that a bad one can't hide a withdrawal.
+data Reply is Json { revision: Size, status: Status, properties: List<RawJson> }
 type Status = searching | complete
-
-// Each rate is read separately, so that one bad rate doesn't spoil the reply.
-data Property { code: HotelCode, name: Text, rates: List<RawJson> }
+data Property is Json { code: HotelCode, name: Text, rates: List<RawJson> }
 
 data RateId { rate_id: Text }
 RateId is Json { casing = :camel }
 
+// A reply's readable rates. `flaw` says why some other part of it couldn't be read.
+data Snapshot { revision: Size, status: Status, listings: Map<Text, Listing>, flaw: Text? }
+
 pub fn search(api: web.Client, stay: Stay, deadline: Duration) -> Findings {
-  polling.poll(:borealis, deadline, book => take_snapshot(api, stay, edit book))
+  polling.poll(:borealis, deadline, book => take_in(fetch_snapshot(api, stay), edit book))
 }
 
-fn take_snapshot(api: web.Client, stay: Stay, edit book: Book) -> Progress {
-  ages = stay.child_ages.map(age => "{age}").join(",")
-  trip: Url = "/availability?city={stay.city}&arrive={stay.check_in}&nights={stay.nights()}"
-  path: Url = "{trip}&adults={stay.adults}&children={ages}&currency={stay.currency}"
-  snapshot = polling.fetch<Snapshot>(api, path)
-  is_current = book.replace_all(snapshot.revision, snapshot.listings(stay))
+fn take_in(take snapshot: Snapshot, edit book: Book) -> Progress {
+  is_current = book.replace_all(snapshot.revision, take snapshot.listings)
+  if snapshot.flaw is some(reason) { fail polling.unreadable(reason) }
   if is_current and snapshot.status is :complete { :finished } else { :searching }
 }
 
-fn Snapshot.listings(self, stay: Stay) -> Map<Text, Listing> {
-  var listings = Map<Text, Listing>()
-  for property in @properties {
+fn fetch_snapshot(api: web.Client, stay: Stay) -> Snapshot {
+  ages = stay.child_ages.map(age => "{age}").join(",")
+  trip: Url = "/availability?city={stay.city}&arrive={stay.check_in}&nights={stay.nights()}"
+  path: Url = "{trip}&adults={stay.adults}&children={ages}&currency={stay.currency}"
+  polling.fetch<Reply>(api, path).snapshot(stay)
+}
+
+fn Reply.snapshot(self, stay: Stay) -> Snapshot {
+  var listings = Map<Text, Listing>(), flaw: Text? = none
+  for source in @properties {
+    property = source.decode<Property>() catch e {
+      flaw = "a hotel: {e}"
+      continue
+    }
+
     hotel = Hotel { code: property.code, name: property.name }
     for rate in property.rates {
-      id = (rate.decode<RateId>() catch e { fail polling.unreadable("{e}") }).rate_id
+      id = rate.decode<RateId>().rate_id catch e {
+        flaw = "a rate: {e}"
+        continue
+      }
+
       listings[id] = if listings.has(id) {
         :unusable("its id is listed more than once")
       } else {
@@ -45,5 +60,5 @@ fn Snapshot.listings(self, stay: Stay) -> Map<Text, Listing> {
     }
   }
 
-  listings
+  Snapshot { revision: @revision, status: @status, listings, flaw }
 }

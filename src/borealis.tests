@@ -5,10 +5,10 @@ fn snapshot(revision: Int, status: Str, ids: [Text]) -> web.SendResult {
   web.reply(200, borealis_snapshot(revision, status, rates))
 }
 
-fn run(edit http: web.FakeHttp) -> Findings {
+fn run(edit http: web.FakeHttp, deadline: Duration = 30s) -> Findings {
   api = web.Client { site: web.site("https://borealis.example") }
   with Http = edit http {
-    search(api, Stay { ..stay_with([4, 8]), city: "São Paulo & co" }, 30s)
+    search(api, Stay { ..stay_with([4, 8]), city: "São Paulo & co" }, deadline)
   }
 }
 
@@ -43,4 +43,21 @@ test "an id that's listed twice is reported, and neither version is trusted" {
   findings = run(edit http)
   expect findings.ids() == ["b"]
   expect findings.book.unusable() == [("a", "its id is listed more than once")]
+}
+
+test "a list withdraws what it leaves out, even if part of it can't be read" {
+  whole = borealis_snapshot(2, "complete", [borealis_terms.replace("b1", "b")])
+  damaged = each(
+    whole.replace(`"rates":[`, `"rates":[{"rateId": 7}, `),
+    whole.replace(`"rates":[`, `"rates":[null, `),
+    whole.replace(`"properties": [`, `"properties": [{"code": "", "name": "Inn", "rates": []}, `),
+    whole.replace(`"properties": [`, `"properties": [null, `),
+  )
+  var http = web.FakeHttp {
+    replies: [snapshot(1, "searching", ["a", "b"]), web.reply(200, damaged)],
+  }
+
+  findings = run(edit http, 700ms)
+  expect findings.ids() == ["b"]
+  expect findings.outcome is :out_of_time(some(reason)) and reason.starts_with("its reply can't")
 }
