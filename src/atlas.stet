@@ -3,7 +3,7 @@ import json { Json, RawJson }
 import time
 import web
 import ./atlas_offer
-import ./book { Book, Change }
+import ./book { Book, Change, out_of_order }
 import ./polling { Findings, Progress }
 import ./stay { Stay }
 
@@ -34,12 +34,26 @@ data Heading is Json { number: Size, id: Text }
 data News { changes: List<Change>, is_done: Bool, flaw: Text? }
 
 pub fn search(api: web.Client, stay: Stay, deadline: Duration) -> Findings {
-  var started: Text? = none
-  polling.poll(:atlas, deadline, book => {
+  // However the polling goes and ends, each offer stands as one of Atlas's changes left it, and no
+  // reply had a later change to that offer.
+  claim every id: Text {
+    is_unsettled(result.book, id)
+      or any fetch_news returned news { stands_by_one_of(news.changes, result.book, id) }
+  }
+
+  claim every fetch_news returned news { has_heard(news.changes, result.book) }
+
+  // It's only finished if the last reply was taken in as the end.
+  claim if result.outcome is :finished { last take_in returned :finished }
+
+  var book = Book(), started: Text? = none
+  outcome = polling.poll(deadline, () => {
     search_id = started else start(api, stay)
     started = search_id
     take_in(fetch_news(api, search_id, book.revision, stay), edit book)
   })
+
+  Findings { supplier: :atlas, book, outcome }
 }
 
 fn start(api: web.Client, stay: Stay) -> Text {
@@ -56,7 +70,21 @@ fn start(api: web.Client, stay: Stay) -> Text {
 }
 
 fn take_in(news: News, edit book: Book) -> Progress {
-  for change in news.changes { book.apply(change) }
+  // These hold even when it fails.
+  claim has_heard(news.changes, book)
+  claim has_moved_on(old book, book, news.changes)
+
+  // It's the end only if Atlas says so, in a reply that was all read, and no change is missing.
+  claim if succeeds and result is :finished {
+    news.is_done and news.flaw is none and every id: Text { book.last_number(id) <= book.revision }
+  }
+
+  for at, change in news.changes {
+    invariant has_heard(news.changes[..at], book)
+    invariant has_moved_on(old book, book, news.changes)
+
+    book.apply(change)
+  }
 
   if news.flaw is some(reason) { fail polling.unreadable(reason) }
   book.require_no_gap() catch e { fail polling.unreadable("{e}") }
@@ -90,5 +118,38 @@ fn read_change(source: RawJson, stay: Stay) -> Change {
       listing: atlas_offer.read(id, terms.text(), stay),
     }
     :withdrawal(Heading { number, id }) => Change { number, id, listing: none }
+  }
+}
+
+// ## What the claims mean
+
+spec fn has_heard(changes: [Change], book: Book) -> Bool {
+  every change in changes { change.number <= book.last_number(change.id) }
+}
+
+// The offer has had no change yet, or is named to the traveler as having had one out of order.
+spec fn is_unsettled(book: Book, id: Text) -> Bool {
+  match book.listings.get(id) {
+    none => book.last_number(id) == 0
+    some(:unusable(reason)) => reason == out_of_order
+    some(:priced(_)) => false
+  }
+}
+
+spec fn stands_by_one_of(changes: [Change], book: Book, id: Text) -> Bool {
+  any change in changes {
+    change.id == id
+      and change.number == book.last_number(id)
+      and change.listing == book.listings.get(id)
+  }
+}
+
+spec fn has_moved_on(before: Book, book: Book, changes: [Change]) -> Bool {
+  every id: Text {
+    before.last_number(id) <= book.last_number(id)
+      and ((before.last_number(id) == book.last_number(id)
+          and before.listings.get(id) == book.listings.get(id))
+        or is_unsettled(book, id)
+        or stands_by_one_of(changes, book, id))
   }
 }

@@ -20,6 +20,8 @@ pub fn Book.new() -> Book { Book {} }
 // A new or replaced offer, or with no `listing`, a withdrawn one. Changes are numbered from 1.
 pub data Change { number: Size, id: Text, listing: Listing? }
 
+pub const out_of_order = "its latest change came out of order"
+
 pub data MissedChange { number: Int }
 
 MissedChange is Shown {
@@ -50,6 +52,11 @@ pub fn Book.apply(edit self, change: Change) {
     id == change.id or @listings.get(id) == (old @listings).get(id)
   }
 
+  claim every id: Text {
+    @last_number(id)
+      == max((old self).last_number(id), if id == change.id { change.number } else { 0 })
+  }
+
   is_next = change.number == @revision + 1
   if is_next { @revision = change.number }
 
@@ -61,15 +68,20 @@ pub fn Book.apply(edit self, change: Change) {
   @last_numbers[change.id] = change.number
   match change.listing {
     some(listing) if is_next => @listings[change.id] = listing
-    some(_) => @listings[change.id] = :unusable("its latest change came out of order")
+    some(_) => @listings[change.id] = :unusable(out_of_order)
     none => _ = @listings.swap_remove(change.id)
   }
 }
 
-fn Book.last_number(self, id: Str) -> Size { @last_numbers.get(id) else 0 }
+// It's 0 for an offer that has had no change.
+pub fn Book.last_number(self, id: Str) -> Size { @last_numbers.get(id) else 0 }
 
 // A change that's missing might be a withdrawal, so the book isn't complete without it.
 pub fn Book.require_no_gap(self) {
+  claim if succeeds {
+    every id: Text { @last_number(id) <= @revision }
+  }
+
   if @last_numbers.any((_, number) => number > @revision) {
     fail MissedChange { number: @revision + 1 }
   }

@@ -21,10 +21,33 @@ RateId is Json { casing = :camel }
 data Snapshot { revision: Size, status: Status, listings: Map<Text, Listing>, flaw: Text? }
 
 pub fn search(api: web.Client, stay: Stay, deadline: Duration) -> Findings {
-  polling.poll(:borealis, deadline, book => take_in(fetch_snapshot(api, stay), edit book))
+  // However the polling goes and ends, the offers are just those of the newest list that came.
+  claim every fetch_snapshot returned snapshot { snapshot.revision <= result.book.revision }
+  claim (result.book.revision == 0 and result.book.listings.is_empty())
+    or any fetch_snapshot returned snapshot { is_copy_of(result.book, snapshot) }
+
+  // It's only finished if that list is complete, and was all read.
+  claim if result.outcome is :finished {
+    last fetch_snapshot returned snapshot
+      and is_copy_of(result.book, snapshot)
+      and snapshot.status is :complete
+      and snapshot.flaw is none
+  }
+
+  var book = Book()
+  outcome = polling.poll(deadline, () => take_in(fetch_snapshot(api, stay), edit book))
+  Findings { supplier: :borealis, book, outcome }
 }
 
 fn take_in(take snapshot: Snapshot, edit book: Book) -> Progress {
+  // These hold even when it fails.
+  claim book.revision == max(old book.revision, old snapshot.revision)
+  claim if old snapshot.revision >= old book.revision {
+    is_copy_of(book, old snapshot)
+  } else {
+    identical(book, old book)
+  }
+
   is_current = book.replace_all(snapshot.revision, take snapshot.listings)
   if snapshot.flaw is some(reason) { fail polling.unreadable(reason) }
   if is_current and snapshot.status is :complete { :finished } else { :searching }
@@ -61,4 +84,8 @@ fn Reply.snapshot(self, stay: Stay) -> Snapshot {
   }
 
   Snapshot { revision: @revision, status: @status, listings, flaw }
+}
+
+spec fn is_copy_of(book: Book, snapshot: Snapshot) -> Bool {
+  book.revision == snapshot.revision and identical(book.listings, snapshot.listings)
 }

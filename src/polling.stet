@@ -18,23 +18,17 @@ pub type Progress = searching | finished
 // A `passing` trouble is worth another try, after the wait that the supplier asked for.
 pub type Trouble = passing(reason: Text, wait: Duration) | lasting(Text)
 
-// `ask` makes one round of calls, and puts what it learns in the book.
-pub fn poll(
-  supplier: Supplier,
-  deadline: Duration,
-  ask: fn(edit Book) -> Progress fails Trouble,
-) -> Findings {
-  var book = Book()
-  outcome = tasks.limit_waits(deadline, () => ask_until_stopped(edit book, ask))
-  Findings { supplier, book, outcome }
+// `ask` makes one round of calls, and keeps what it learns.
+pub fn poll(deadline: Duration, ask: fn() -> Progress fails Trouble) -> Outcome {
+  tasks.limit_waits(deadline, () => ask_until_stopped(ask))
 }
 
-fn ask_until_stopped(edit book: Book, ask: fn(edit Book) -> Progress fails Trouble) -> Outcome {
+fn ask_until_stopped(ask: fn() -> Progress fails Trouble) -> Outcome {
   var last_trouble: Text? = none
   loop {
     var pause = interval
     {
-      if ask(edit book) is :finished { return :finished }
+      if ask() is :finished { return :finished }
       last_trouble = none
     } catch trouble {
       // A call that the deadline cut short says nothing about the supplier.

@@ -11,7 +11,12 @@ import ./stay { Stay }
 import ./tradeoff { Advantage, Period, Tradeoff }
 
 pub fn write(stay: Stay, suppliers: [Findings], now: Moment) -> Text {
-  offers = suppliers.flat_map(findings => findings.book.offers())
+  // What's compared is all that the suppliers now offer, and nothing that they used to.
+  claim before shortlist.by_hotel(compared, moment) {
+    moment == now and are_current(compared, suppliers)
+  }
+
+  offers = current_offers(suppliers)
   hotels = shortlist.by_hotel(offers, now)
 
   var lines: List<Text> = [heading(stay)]
@@ -29,6 +34,25 @@ pub fn write(stay: Stay, suppliers: [Findings], now: Moment) -> Text {
 
   // A supplier's words mustn't be able to forge a line or control the terminal.
   lines.map(line => printf.replace_control_chars(line)).join("\n")
+}
+
+fn current_offers(suppliers: [Findings]) -> List<Offer> {
+  claim are_current(result, suppliers)
+
+  suppliers.flat_map(findings => findings.book.offers())
+}
+
+spec fn are_current(offers: [Offer], suppliers: [Findings]) -> Bool {
+  (every offer in offers {
+    any findings in suppliers {
+      any _, listing in findings.book.listings { listing == :priced(offer) }
+    }
+  })
+    and every findings in suppliers {
+      every _, listing in findings.book.listings {
+        if listing is :priced(offer) { offers.has(offer) }
+      }
+    }
 }
 
 fn heading(stay: Stay) -> Text {
