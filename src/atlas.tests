@@ -1,4 +1,4 @@
-import ./samples { atlas_news, atlas_offered, atlas_withdrawn, stay_with }
+import ./samples { atlas_news, atlas_offered, atlas_terms, atlas_withdrawn, stay_with }
 
 // Atlas starts the search, and then gives these replies.
 fn fake(replies: List<web.SendResult>) -> web.FakeHttp {
@@ -108,4 +108,53 @@ test "a change that names its offer ends the old one, even if the rest can't be 
   findings = run(edit http)
   expect findings.outcome == :finished and findings.ids() == ["b"]
   expect findings.book.unusable() is [("a", _)]
+}
+
+// ## A drawn history, delivered in any order, with repeats, gaps and entries that can't be read
+
+type OfferId = a | b | c
+data Event { id: OfferId, is_withdrawal: Bool }
+
+// Each number is that of an event in the history, and 0 is an entry that can't be read.
+data Delivery { numbers: List<Number>, is_done: Bool } where numbers.size <= 6
+type Number = Int where 0 <= it <= 6
+type Deliveries = List<Delivery> where it.size <= 5
+
+// The hotel's name shows which version of an offer was kept.
+fn entry(history: [Event], number: Number) -> Text {
+  if number == 0 { return `{"type": "withdrawal"}` }
+  event = history[number - 1]
+  if event.is_withdrawal { return atlas_withdrawn(number, event.id.name) }
+  atlas_offered(number, event.id.name, atlas_terms.replace("Miramar", "{number}"))
+}
+
+test "each offer stands as the latest change that was heard left it" (
+  history: [Event; 6],
+  drawn: Deliveries,
+) {
+  // Atlas either goes on to tell its whole history, or refuses the next call.
+  whole = Delivery { numbers: [1, 2, 3, 4, 5, 6], is_done: true }
+  deliveries = if each(true, false) { drawn + [whole] } else { drawn }
+  var http =
+    fake(deliveries.map(each => news(each.is_done, each.numbers.map(n => entry(history, n)))))
+  findings = run(edit http)
+
+  var heard = List<Number>(), in_turn = 0, is_finished = false
+  for delivery in deliveries {
+    heard.extend(delivery.numbers)
+    while delivery.numbers.any(number => number == in_turn + 1) { in_turn += 1 }
+    is_finished = delivery.is_done and not delivery.numbers.has(0) and heard.all(n => n <= in_turn)
+    if is_finished { break }
+  }
+
+  var offered = List<Text>(), waiting = List<Text>()
+  for id in OfferId.all {
+    latest = heard.filter(number => number > 0 and history[number - 1].id == id).max() else continue
+    if history[latest - 1].is_withdrawal { continue }
+    if latest <= in_turn { offered.push("{id.name} {latest}") } else { waiting.push(id.name) }
+  }
+
+  expect findings.book.offers().map(offer => "{offer.id} {offer.hotel.name}") == offered
+  expect findings.book.unusable().map(((id, _)) => id) == waiting
+  expect (findings.outcome is :finished) == is_finished
 }

@@ -61,3 +61,42 @@ test "a list withdraws what it leaves out, even if part of it can't be read" {
   expect findings.ids() == ["b"]
   expect findings.outcome is :out_of_time(some(reason)) and reason.starts_with("its reply can't")
 }
+
+// ## Drawn lists, some of them stale or partly unreadable
+
+// `has_rate` says which of the rates a, b and c it lists.
+data Delivery { revision: Revision, is_complete: Bool, has_rate: [Bool; 3], has_bad_rate: Bool }
+type Revision = Int where 0 <= it <= 3
+type Deliveries = List<Delivery> where it.size <= 5
+
+fn Delivery.ids(self) -> List<Text> {
+  [0, 1, 2].filter(at => @has_rate[at]).map(at => Text(["a", "b", "c"][at]))
+}
+
+// The rooms' name shows which delivery an offer came in.
+fn Delivery.reply(self, name: Str) -> web.SendResult {
+  var rates = @ids().map(id => borealis_terms.replace("b1", id).replace("Deluxe Room", name))
+  if @has_bad_rate { rates.insert(rates.size / 2, `{}`) }
+  web.reply(
+    200,
+    borealis_snapshot(@revision, if @is_complete { "complete" } else { "searching" }, rates),
+  )
+}
+
+test "the offers are those of the newest list" (deliveries: Deliveries) {
+  var replies = List<web.SendResult>()
+  for at, delivery in deliveries { replies.push(delivery.reply("{at}")) }
+  var http = web.FakeHttp { replies }
+  findings = run(edit http)
+
+  var offered = List<Text>(), is_finished = false
+  for at, delivery in deliveries {
+    if deliveries[..at].any(earlier => earlier.revision > delivery.revision) { continue }
+    offered = delivery.ids().map(id => "{id} {at}")
+    is_finished = delivery.is_complete and not delivery.has_bad_rate
+    if is_finished { break }
+  }
+
+  expect findings.book.offers().map(offer => "{offer.id} {offer.room.name}") == offered
+  expect (findings.outcome is :finished) == is_finished
+}

@@ -13,8 +13,9 @@ with scenarios
 // ## The fake suppliers
 
 // Each supplier first lists a bargain that beats everything else, and takes it back later. Atlas
-// also raises a price. They get one step further at each poll.
-shared type Suppliers { atlas_polls: Int = 0, borealis_polls: Int = 0 }
+// also raises a price. They get one step further at each poll. `junk` is added to every reply's
+// changes or rates.
+shared type Suppliers { atlas_polls: Int = 0, borealis_polls: Int = 0, junk: List<Text> = [] }
 
 Suppliers is Peers {
   fn respond(edit self, request: PeerRequest) -> FakeResponse {
@@ -28,11 +29,13 @@ Suppliers is Peers {
         @atlas_polls += 1
         after = request.query.get("after")?.to_int() else panic("Atlas needs `after`")
         known = atlas_changes().first_items(@atlas_polls)
-        FakeResponse { body: atlas_news(known.size == atlas_changes().size, known[after..]) }
+        FakeResponse {
+          body: atlas_news(known.size == atlas_changes().size, known[after..] + @junk),
+        }
       }
       ["GET", "availability"] => {
         @borealis_polls += 1
-        FakeResponse { body: borealis_list(@borealis_polls) }
+        FakeResponse { body: borealis_list(@borealis_polls, @junk) }
       }
       else => FakeResponse { status: 404 }
     }
@@ -53,12 +56,16 @@ fn atlas_changes() -> List<Text> {
   ]
 }
 
-fn borealis_list(polls: Int) -> Text {
-  if polls > 2 { return borealis_snapshot(2, "complete", [borealis_terms]) }
-  borealis_snapshot(1, "searching", [
-    borealis_terms.replace("b1", "bargain").replace("34000", "900"),
-  ])
+fn borealis_list(polls: Int, junk: [Text]) -> Text {
+  if polls > 2 {
+    return borealis_snapshot(2, "complete", [Text(borealis_terms)] + junk)
+  }
+
+  bargain = borealis_terms.replace("b1", "bargain").replace("34000", "900")
+  borealis_snapshot(1, "searching", [bargain] + junk)
 }
+
+fn Suppliers.add_junk(edit self, entry: Str) { @junk.push(entry) }
 
 // ## Running the command
 
@@ -104,6 +111,15 @@ test "it merges both suppliers' last word, and stops as soon as both have finish
     start = Clock.now()
     expect run_command(trip) == CommandResult { stdout: whole_list }
     expect Clock.now() - start < 3s
+  })
+}
+
+test "a withdrawn offer hides no other, even if every reply has an entry that can't be read" {
+  with_suppliers(() => {
+    Peers.add_junk("null")
+    run = run_command("{trip} --deadline 5s")
+    expect run.exit_code == 3 and run.stdout.contains("may be incomplete")
+    expect run.stdout.cut_text("Worth a look").1 == whole_list.cut_text("Worth a look").1
   })
 }
 
