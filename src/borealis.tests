@@ -45,6 +45,13 @@ test "an id that's listed twice is reported, and neither version is trusted" {
   expect findings.book.unusable() == [("a", "its id is listed more than once")]
 }
 
+test "a reply over 64 MiB ends the polling, and what came before is kept" {
+  huge = web.reply(200, " ".repeat((64 << 20) + 1))
+  var http = web.FakeHttp { replies: [snapshot(1, "searching", ["a"]), huge] }
+  findings = run(edit http)
+  expect findings.outcome is :refused(_) and findings.ids() == ["a"] and http.sent.size == 2
+}
+
 test "a list withdraws what it leaves out, even if part of it can't be read" {
   whole = borealis_snapshot(2, "complete", [borealis_terms.replace("b1", "b")])
   damaged = each(

@@ -14,3 +14,16 @@ test "wording that isn't understood is kept, and isn't taken for a meal" {
   expect read(["Breakfast for 1"]) == [:other("breakfast for 1")]
   expect read(["Breakfast not included"]) == [:other("breakfast not included")]
 }
+
+test "a single meal or extra stands for itself alone" {
+  name = each("breakfast", "lunch", "dinner", "wifi", "parking")
+  expect read([each(Text(name), "Free {name}", "{name} included")]).map(perk => "{perk}")
+    == [Text(name)]
+}
+
+test "a meal or an extra that's paid for or left out is never taken to be included" {
+  name = each("breakfast", "half board", "all inclusive", "wifi", "parking")
+  phrase =
+    each("no {name}", "paid {name}", "{name} extra", "{name} not included", "{name} (10 EUR)")
+  expect read([phrase]) is [:other(_)]
+}

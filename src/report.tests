@@ -50,6 +50,32 @@ test "each choice has its full price, its terms and what it buys" {
     """
 }
 
+test "of equal offers, Atlas's is shown before Borealis's, and then the first id" {
+  borealis = Findings {
+    ..findings([Offer { ..king("a", 100), supplier: :borealis }]),
+    supplier: :borealis,
+  }
+
+  text = write(stay_with([]), [findings([king("c", 100), king("b", 100)]), borealis], day(1))
+  expect text.contains("1 of 3 offers") and text.contains("[Atlas b]")
+}
+
+test "another room, missing beds and a saving that ends are each put into words" {
+  saver = Offer { ..king("saver", 100_00), policy: policy([(0, 100_00)]) }
+  twin = Offer {
+    ..king("twin", 120_00),
+    room: Room("Deluxe", "2 singles"),
+    policy: policy([(9, 120_00)]),
+  }
+
+  unstated = Offer { ..king("unstated", 130_00), room: Room("Deluxe", "") }
+  text = write(stay_with([]), [findings([saver, twin, unstated])], day(1))
+  expect text.contains(
+    "a different room, cheaper cancellation until 2027-03-10 00:00 UTC, for 20.00"
+  )
+  expect text.contains("Beds:     not stated, so this room wasn't compared")
+}
+
 test "an unfinished supplier and an unusable offer are both reported" {
   var book = Book()
   _ = book.replace_all(1, Map.of_pairs([(Text("b7"), Listing.unusable("it has an amount in USD"))]))
