@@ -9,6 +9,9 @@
   compared, so it's named in the output with the reason, and is neither a choice nor a cause to drop one.
 - **Do a supplier's offers count if it didn't finish?** Yes, as they last stood, and the output says
   that it didn't finish. So an offer that it would have withdrawn later can hide another.
+- **What if part of a reply can't be read?** The rest counts, the supplier is asked again, and the list
+  is marked as incomplete until a reply is whole. An Atlas entry with no usable number or id, or a reply
+  whose outer fields can't be read, says nothing, so an offer that it meant to withdraw can hide another.
 - **Is paying later better?** No. Only the total is compared, however it's split between booking and
   the hotel.
 
@@ -24,9 +27,14 @@
 
 ## Other rules
 - Two rooms are the same if their beds are, and their names have the same features once abbreviations
-  are spelled out. A name with an unknown word has to match word for word. "Standard" isn't assumed.
+  are spelled out. "Standard" isn't assumed. A name with an unknown word has to match word for word,
+  apart from a closing "Room" that doesn't follow a number or "Dormitory". The "A" of "Suite A" and the
+  "Bed" of "Standard Bed" or "Single Bed" are unknown words.
 - Beds are unclear if they're missing, offer a choice, lack a number or have an unknown word. A room is
   unclear too if its name contradicts its beds or hedges, as "Double or Twin" and "Run of House" do.
+- Each bed that a name mentions needs a bed of its own, so "Double Double" needs two, and a number has to
+  be exact. A first one before "Room", "Suite" or "with" is only the type of room. "Double" by itself is
+  met by a king or a queen, but "Double Bed" isn't.
 - Half board is breakfast and dinner. An unknown meal plan or extra only matches the same wording.
 - Of offers that are equal in every respect, one is shown: Atlas's before Borealis's, then the first id.
 - A hotel goes by the name that its cheapest choice gives it. Hotels and choices are cheapest first.
@@ -35,8 +43,13 @@
 - A percentage is taken once, on the whole stay, and half a cent goes up. An amount with a fraction of a
   cent, or above a trillion cents, can't be priced.
 - Canceling is free before a policy's first rule, and then the rule that began last applies, or the
-  costlier of two that begin together. Penalties are compared as amounts, from when the polling ends.
+  costlier of two that begin together. A rule from booking begins before any deadline, even a past one.
+  Penalties are compared as amounts, from when the polling ends.
 - A hotel's deadline that a clock change skips or repeats is taken at its earlier reading.
+- An Atlas change that comes out of order ends the old offer at once. New terms wait until they come in
+  turn, and meanwhile the offer is named as one that couldn't be compared. So is an offer whose change
+  has a number and an id, but can't otherwise be read.
+- A Borealis rate whose id or hotel can't be read is left out, and so is its earlier version.
 - A supplier is asked again after half a second, or after its Retry-After, and each call has 10 s. Errors
   and garbled replies are retried until the deadline. A refusal such as 401, or a reply over 64 MiB,
   ends that supplier's polling.

@@ -49,22 +49,40 @@ for each child.
 
 ## What's proved
 
-These are about offers once they've been read. Reading them is only tested.
+The proofs begin once a reply's JSON and wording have been read, and end before anything is printed.
+They're about calls that return, so they don't rule out a panic or a hang.
 
+**The choices**
 - An offer is dropped only for a kept one with the same hotel, beds and room features that costs no
   more, includes no less, and is no costlier to cancel at any moment from now on.
-- None of a hotel's choices is at least as good as another of them in all those ways.
+- No choice is at least as good as another in all those ways. Each hotel code has just one list, with
+  no other hotel's offers in it. Hotels and their choices are cheapest first.
 - A room that was found unclear is never dropped, and never causes another to be.
-- When an offer gets a total, that's exactly the room, each child's rate and each charge due at booking
-  or at the hotel, with each percentage rounded to the nearest cent.
-- A replacement or a withdrawal removes the old offer and no other, and a repeated change or a stale
-  list can't bring it back.
+
+**The total,** given the room's price, the children's rates and the charges that were read
+- It's exactly the room, one rate for each child and each charge due at booking or at the hotel, with
+  each percentage rounded to the nearest cent.
+- There's no total if a child has no rate or several. Otherwise there is one, up to a trillion cents.
+
+**Replaced and withdrawn offers,** however the polling goes and ends
+- Each Atlas offer stands as the highest-numbered change that was read for it left it, or else is set
+  aside as out of order. A change that comes in turn is taken in, unless a later one has overtaken it.
+  That nothing stays set aside once the gaps are filled is only tested.
+- Borealis's offers all come from one list, and no list that was read had a higher revision.
+- The offers that are compared are all of those that could be priced, and no others.
+- A supplier counts as finished only if its last reply said so and had no unreadable entry, with no
+  change missing and no newer list seen. The exit code for a search is 0 only if both finished.
 
 ## What's only tested
 
-- Reading the suppliers' JSON, amounts and deadlines, and that a valid offer does get a total.
-- What the words for beds, rooms and meals mean, and so which rooms are alike or unclear.
-- Polling, retries and the deadline, against fake suppliers that hang, fail and repeat themselves.
-- The order of the choices, what paying more buys, and the printed text.
+- The way from a supplier's JSON to a total and a policy. Drawn terms are checked against a plain bill
+  for each supplier, in three currencies, and Atlas's in three time zones.
+- What the words for beds and rooms mean. Drawn rooms that differ in one way never match, the same room
+  in known words does, and a name that lists beds that the room lacks makes it unclear. The words are
+  drawn from a small English vocabulary, and a contradiction in other words isn't noticed.
+- Splitting a reply into its changes or rates, with drawn repeats, gaps, stale lists and bad entries.
+- Retries and the deadline, against fake suppliers that hang, fail and repeat themselves.
+- What the words for meals and extras mean, which of two equal offers is shown, what paying more buys,
+  and the printed text.
 - Size. 200,000 offers at 1,000 hotels take about 5 s of processor time and 400 MB. Time grows with the
   square of one hotel's choices: 2,000 take 0.2 s, and 20,000 take 15 s.
