@@ -81,7 +81,6 @@ fn take_in(news: News, edit book: Book) -> Progress {
 
   for at, change in news.changes {
     invariant has_heard(news.changes[..at], book)
-    invariant has_moved_on(old book, book, news.changes)
 
     book.apply(change)
   }

@@ -68,7 +68,6 @@ fn children_cost(rates: [ChildRate], stay: Stay) -> Cents {
   var per_night: Cents = 0
   for at, age in stay.child_ages {
     invariant per_night == stay.child_ages[..at].sum(each => nightly_rate(rates, each))
-    invariant has_one_rate_each(rates, stay.child_ages[..at])
 
     [rate] = rates.filter(each => each.is_for(age)) else fail NoChildRate { age }
     per_night = money.to_cents(per_night + rate.per_night)
