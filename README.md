@@ -70,8 +70,8 @@ They're about calls that return, so they don't rule out a panic or a hang.
   That nothing stays set aside once the gaps are filled is only tested.
 - Borealis's offers all come from one list, and no list that was read had a higher revision.
 - The offers that are compared are all of those that could be priced, and no others.
-- A supplier counts as finished only if its last reply said so and had no unreadable entry, with no
-  change missing and no newer list seen. The exit code for a search is 0 only if both finished.
+- A supplier counts as finished only if its last reply said so and no entry of it was reported as left
+  out, with no change missing and no newer list seen. A search exits with 0 only if both finished.
 
 ## What's only tested
 

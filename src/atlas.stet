@@ -44,6 +44,10 @@ pub fn search(api: web.Client, stay: Stay, deadline: Duration) -> Findings {
   claim every fetch_news returned news { has_heard(news.changes, result.book) }
 
   // It's only finished if the last reply was taken in as the end.
+  claim before take_in(news, _) {
+    last fetch_news returned fetched and identical(fetched, news)
+  }
+
   claim if result.outcome is :finished { last take_in returned :finished }
 
   var book = Book(), started: Text? = none
