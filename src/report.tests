@@ -1,8 +1,11 @@
+import json
 import ./book { Book, Listing }
+import ./borealis_offer
+import ./offer { Hotel }
 import ./polling { Outcome }
 import ./price { Price }
 import ./room { Room }
-import ./samples { day, king, moment, policy, stay_with }
+import ./samples { borealis_terms, day, king, moment, policy, stay_with }
 
 fn findings(offers: [Offer], outcome: Outcome = :finished) -> Findings {
   var book = Book()
@@ -103,4 +106,34 @@ test "a time shows its seconds only if it has some, and may be at either end of 
   expect utc(moment("2027-03-09T23:59:59+01:00")) == "2027-03-09 22:59:59 UTC"
   expect utc(moment("9999-12-31T23:59:00Z")) == "9999-12-31 23:59 UTC"
   expect utc(moment("0001-01-01T00:00:00Z")) == "0001-01-01 00:00 UTC"
+}
+
+// ## Meals and extras, from a supplier's words to the report
+
+// The first phrase is the meal plan, and the rest are amenities.
+fn rate(id: Str, cents: Int, phrases: [Text]) -> Offer {
+  terms = borealis_terms
+    .replace("34000", "{cents}")
+    .replace(`"Breakfast included"`, json.quote(phrases[0]))
+    .replace(`["Free WiFi"]`, json.encode(phrases[1..].map(phrase => phrase)))
+  match borealis_offer.read(id, Hotel { code: "H1", name: "Inn" }, terms, stay_with([])) {
+    :priced(found) => found
+    :unusable(reason) => panic("{reason}")
+  }
+}
+
+// The report on two rates that differ only in their price and these phrases.
+fn compared(cheap: [Text], dear: [Text]) -> Text {
+  offers = [rate("cheap", 100_00, cheap), rate("dear", 120_00, dear)]
+  write(stay_with([]), [findings(offers)], day(1))
+}
+
+test "an offer with a restriction doesn't hide one without it" {
+  (plan, restriction) = each(("Full board", "Lunch not included"), ("Room only", "No window"))
+  expect compared([plan, restriction], [plan]).contains("[Borealis dear]")
+}
+
+test "a meal that's said to be left out is nothing to pay more for" {
+  expect compared(["Room only"], ["Breakfast not included"]).contains("1 of 2 offers")
+  expect compared(["Breakfast not included"], ["Room only"]).contains("1 of 2 offers")
 }
