@@ -137,3 +137,52 @@ test "a meal that's said to be left out is nothing to pay more for" {
   expect compared(["Room only"], ["Breakfast not included"]).contains("1 of 2 offers")
   expect compared(["Breakfast not included"], ["Room only"]).contains("1 of 2 offers")
 }
+
+// Wording that takes something away or charges for it, and wording that only adds something.
+const drawbacks: List<Text> = [
+  "no _",
+  "No-_ rate",
+  "without _",
+  "w/o _",
+  "_ not included",
+  "_ (excluded)",
+  "excl. _",
+  "Paid _",
+  "_ extra",
+  "_: surcharge",
+  "_ for a fee",
+  "_ (10 EUR)",
+  "_ €10",
+  "_ payable at the hotel",
+  "Shared _",
+]
+
+const things: List<Text> = ["breakfast", "half board", "Wi-Fi", "parking", "window", "bathroom"]
+const benefits: List<Text> = ["Breakfast", "Full board", "Free WiFi", "Parking", "Spa access"]
+
+test "a drawback never counts in an offer's favor, and a benefit never against it" (
+  has_benefit: [Bool; 5],
+  form: u8,
+  thing: u8,
+) {
+  var plain: List<Text> = ["Room only"]
+  for at, benefit in benefits {
+    if has_benefit[at] { plain.push(benefit) }
+  }
+
+  name = things[thing % things.size]
+  drawback = drawbacks[form % drawbacks.size].replace("_", name)
+  worse = plain + [drawback]
+  for line in compared(plain, worse).lines() {
+    if line.contains("Includes:") or line.contains("Buys:") {
+      expect not line.contains(drawback.lower_ascii())
+    }
+  }
+
+  // Only the lack of a meal or an extra that neither offer has makes no difference.
+  if name is "window" | "bathroom" or has_benefit.all(has => has) {
+    expect compared(worse, plain).contains("[Borealis dear]")
+  }
+
+  expect compared(plain + [Text("Late checkout")], plain).contains("1 of 2 offers")
+}
