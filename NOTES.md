@@ -36,6 +36,9 @@
   be exact. A first one before "Room", "Suite" or "with" is only the type of room. "Double" by itself is
   met by a king or a queen, but "Double Bed" isn't.
 - Half board is breakfast and dinner. An unknown meal plan or extra only matches the same wording.
+- Wording that may take something away or charge for it, such as "No window" or "Paid parking", is shown
+  under "Terms", and such an offer is only compared with one that has the same terms. Wording that only
+  denies a known meal or extra, such as "Breakfast not included", is left out unless another promises it.
 - Of offers that are equal in every respect, one is shown: Atlas's before Borealis's, then the first id.
 - A hotel goes by the name that its cheapest choice gives it. Hotels and choices are cheapest first.
 - A choice is measured against the cheapest for the same room, or else the hotel's cheapest.

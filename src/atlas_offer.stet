@@ -75,13 +75,15 @@ fn Terms.offer(self, id: Str, stay: Stay) -> Offer {
   }
 
   full_price = quote.price(stay)
+  included = perks.read([@board] + @extras)
 
   Offer {
     supplier: :atlas,
     id,
     hotel: Hotel { code: @hotel.code, name: @hotel.name },
     room: Room(@room, @beds else ""),
-    perks: perks.read([@board] + @extras),
+    perks: included.perks,
+    caveats: included.caveats,
     price: full_price,
     hotel_charges: quote.hotel_charges(),
     policy: Policy {

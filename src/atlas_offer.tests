@@ -59,6 +59,10 @@ test "a rule with a deadline follows the one from booking, however long ago the 
   expect priced(terms).policy.penalty_at(samples.day(0)) == 349_80
 }
 
+test "an extra that may be a restriction is a caveat" {
+  expect priced(atlas_terms.replace("wifi", "No window")).caveats == ["no window"]
+}
+
 test "an offer with no beds is priced, but unclear" {
   expect priced(atlas_terms.replace(`"beds": "King",`, "")).room.kind is none
 }

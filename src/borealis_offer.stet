@@ -59,13 +59,15 @@ fn Rate.offer(self, id: Str, hotel: Hotel, stay: Stay) -> Offer {
   }
 
   full_price = quote.price(stay)
+  included = perks.read([@meal_plan] + @amenities)
 
   Offer {
     supplier: :borealis,
     id,
     hotel,
     room: Room(@room_name, @bedding else ""),
-    perks: perks.read([@meal_plan] + @amenities),
+    perks: included.perks,
+    caveats: included.caveats,
     price: full_price,
     hotel_charges: quote.hotel_charges(),
     policy: Policy { steps: @cancellation.steps(full_price.at_booking()) },

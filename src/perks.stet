@@ -18,15 +18,48 @@ Perk is Shown {
   }
 }
 
+// A caveat is wording that may take something away or charge for it, such as "No window". It may
+// just as well be a benefit, such as "No deposit", so it's neither a perk nor the lack of one.
+pub data Inclusions { perks: List<Perk>, caveats: List<Text> }
+
 // Each phrase is a meal plan or an extra, such as "HB" or "Free WiFi".
-pub fn read(phrases: [Text]) -> List<Perk> {
-  var perks = List<Perk>()
+pub fn read(phrases: [Text]) -> Inclusions {
+  var perks = List<Perk>(), caveats = List<Text>()
   for phrase in phrases {
     wording = unicode.words(unicode.lower(phrase)).join(" ")
-    for perk in named(wording) else [Perk.other(wording)] { perks.push_unique(perk) }
+    if named(wording) is some(known) {
+      for perk in known { perks.push_unique(perk) }
+    } else if is_caveat(wording) {
+      caveats.push_unique(wording)
+    } else {
+      perks.push_unique(:other(wording))
+    }
   }
 
-  perks
+  // "No breakfast" adds nothing, unless some other phrase has promised breakfast.
+  caveats.retain(wording => denied(wording)?.any(perk => perks.has(perk)) else true)
+  Inclusions { perks, caveats: caveats.sorted() }
+}
+
+const caveat_words: List<Text> = [
+  "no", "not", "without", "excluded", "excluding", "excl", "shared", "paid", "payable", "extra",
+  "surcharge", "supplement", "fee", "fees", "charge", "charges", "chargeable", "eur", "usd", "gbp",
+]
+
+const caveat_marks: List<Text> = ["w/o", "€", "$", "£"]
+const not_letters = ascii_set_where(c => c is not 'a'..='z')
+
+fn is_caveat(wording: Str) -> Bool {
+  wording.split_in(not_letters).any(word => caveat_words.has(word))
+    or caveat_marks.any(mark => wording.contains(mark))
+}
+
+// The known meals or extras that the wording says are left out, if that's all that it says.
+fn denied(wording: Str) -> List<Perk>? {
+  subject = wording.strip_prefix("no ")
+    else wording.strip_prefix("without ")
+    else wording.strip_suffix(" not included")
+  named(try subject)
 }
 
 fn named(wording: Str) -> List<Perk>? {

@@ -93,6 +93,10 @@ fn hotel_lines(choices: [Offer], currency: Currency, now: Moment) -> List<Text> 
       lines.push(detail("Includes", choice.perks.map(perk => "{perk}").join(", ")))
     }
 
+    if not choice.caveats.is_empty() {
+      lines.push(detail("Terms", choice.caveats.map(wording => "\"{wording}\"").join(", ")))
+    }
+
     lines.push(detail("Cancel", penalties(choice, currency, now)))
     if tradeoff.of(choice, choices[..at], now) is some(found) {
       lines.append(tradeoff_lines(found, currency))
@@ -147,6 +151,7 @@ fn advantage(found: Advantage) -> Text {
   match found {
     :other_room => "a different room"
     :maybe_other_room => "a room that may differ"
+    :other_caveats => "terms that may differ"
     :perk(perk) => "{perk}"
     :cheaper_to_cancel(period) => "cheaper cancellation {during(period)}"
   }

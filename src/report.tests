@@ -133,6 +133,12 @@ test "an offer with a restriction doesn't hide one without it" {
   expect compared([plan, restriction], [plan]).contains("[Borealis dear]")
 }
 
+test "a caveat is shown, and keeps a dearer offer too, since it may be a benefit" {
+  text = compared(["Room only"], ["Room only", "No deposit"])
+  expect text.contains(`Terms:    "no deposit"`)
+  expect text.contains("Buys:     terms that may differ, for 20.00 more than choice 1")
+}
+
 test "a meal that's said to be left out is nothing to pay more for" {
   expect compared(["Room only"], ["Breakfast not included"]).contains("1 of 2 offers")
   expect compared(["Breakfast not included"], ["Room only"]).contains("1 of 2 offers")

@@ -6,7 +6,12 @@ import ./perks { Perk }
 // `base` is the position of the cheaper choice that it's measured against.
 pub data Tradeoff { base: Size, extra_cost: Int, gains: List<Advantage>, losses: List<Advantage> }
 
-pub type Advantage = other_room | maybe_other_room | perk(Perk) | cheaper_to_cancel(Period)
+pub type Advantage =
+  | other_room
+  | maybe_other_room
+  | other_caveats
+  | perk(Perk)
+  | cheaper_to_cancel(Period)
 
 // With no `from` it has already begun, and with no `until` it never ends.
 pub data Period { from: Moment?, until: Moment? }
@@ -21,7 +26,9 @@ pub fn of(choice: Offer, cheaper: [Offer], now: Moment) -> Tradeoff? {
   Tradeoff {
     base,
     extra_cost: choice.price.total - rival.price.total,
-    gains: room_change(choice, rival) + advantages(choice, rival, now),
+    gains: room_change(choice, rival)
+      + caveat_change(choice, rival)
+      + advantages(choice, rival, now),
     losses: advantages(rival, choice, now),
   }
 }
@@ -29,6 +36,10 @@ pub fn of(choice: Offer, cheaper: [Offer], now: Moment) -> Tradeoff? {
 fn room_change(choice: Offer, rival: Offer) -> List<Advantage> {
   if choice.room.kind is none or rival.room.kind is none { return [:maybe_other_room] }
   if choice.room.is_same_as(rival.room) { [] } else { [:other_room] }
+}
+
+fn caveat_change(choice: Offer, rival: Offer) -> List<Advantage> {
+  if choice.caveats == rival.caveats { [] } else { [:other_caveats] }
 }
 
 fn advantages(offer: Offer, rival: Offer, now: Moment) -> List<Advantage> {
