@@ -57,6 +57,17 @@ test "a small word isn't dropped where it tells two rooms apart" {
   expect not Room(name, "1 single").is_same_as(Room(other, "1 single"))
 }
 
+test "a word about one part of a room isn't taken to be about all of it" {
+  (name, other) = each(
+    ("Room with Accessible Terrace", "Accessible Room with Terrace"),
+    ("Standard Room with Deluxe Balcony", "Deluxe Room with Standard Balcony"),
+    ("King, Premium Sea View", "Premium King, Sea View"),
+    ("Suite with Double Balcony", "Suite with Balcony"),
+    ("Suite with Family Room", "Family Suite"),
+  )
+  expect not same_with_a_king(name, other)
+}
+
 test "the same name with other beds is another room" {
   expect not Room("Deluxe", "1 king").is_same_as(Room("Deluxe", each("1 queen", "2 kings")))
 }
