@@ -220,6 +220,21 @@ test "a room that's described in known words is the same, however it's worded" (
   expect worded(meanings, styles).is_same_as(worded(meanings, other_styles))
 }
 
+test "a quality means one thing for the room, and another for each part of it" {
+  quality = each("Standard", "SUP", "Deluxe", "Premium", "Family", "Accessible", "Non-smoking")
+  part = each("Balcony", "Terrace", "Sea View", "garden vw")
+  (opening, closing) = each((" with ", ""), (" w/ a ", ""), (", ", ""), (" - ", ""), (" (", ")"))
+  of_room = "{quality} Suite{opening}{part}{closing}"
+  of_part = "Suite{opening}{quality} {part}{closing}"
+  expect not same_with_a_king(of_room, of_part)
+  expect same_with_a_king(of_part, of_part)
+
+  // These can only be about the room.
+  for name in ["{quality} {part} Suite", "Suite, {quality}, {part}", "{part} {quality} Suite"] {
+    expect same_with_a_king(of_room, name)
+  }
+}
+
 // ## Drawn beds, and a name that lists some too
 
 type Beds = List<Bed> where 1 <= it.size <= 4
