@@ -29,7 +29,8 @@
 - Two rooms are the same if their beds are, and their names have the same features once abbreviations
   are spelled out. "Standard" isn't assumed. A name with an unknown word has to match word for word,
   apart from a closing "Room" that doesn't follow a number or "Dormitory". The "A" of "Suite A" and the
-  "Bed" of "Standard Bed" or "Single Bed" are unknown words.
+  "Bed" of "Standard Bed" or "Single Bed" are unknown words. A name that describes a part of the room,
+  as in "with Accessible Terrace" or "with Family Room", has to match word for word too.
 - Beds are unclear if they're missing, offer a choice, lack a number or have an unknown word. A room is
   unclear too if its name contradicts its beds or hedges, as "Double or Twin" and "Run of House" do.
 - Each bed that a name mentions needs a bed of its own, so "Double Double" needs two, and a number has to

@@ -24,19 +24,48 @@ fn kind_of(name: Str, bed_description: Str) -> Kind? {
   if words.any(word => hedges.has(word)) or beds.are_contradicted(found, words) { return none }
 
   // An unknown word may depend on its neighbors, as in "balcony, no sea view", so a name that has
-  // one only matches a name with the same words in the same order.
-  Kind { beds: found, features: known_features(words) else [whole_name(words)] }
+  // one only matches a name with the same words in the same order. So does one that describes a
+  // part of the room.
+  known = if adds_a_room(words) or qualifies_a_part(name) { none } else { known_features(words) }
+  Kind { beds: found, features: known else [whole_name(words)] }
 }
 
 // These leave the choice of room or beds to the hotel.
 const hedges: List<Text> = ["or", "/", "|", "run", "roh", "request", "availability", "assigned"]
 
-// These mean the same wherever they come in a name.
-const features: List<Text> = [
-  "standard", "classic", "superior", "deluxe", "premium", "executive", "family", "junior", "suite",
-  "studio", "balcony", "terrace", "accessible", "non smoking", "smoking", "sea view", "city view",
-  "garden view", "pool view", "river view", "lake view", "mountain view",
+const qualities: List<Text> = [
+  "standard", "classic", "superior", "deluxe", "premium", "executive", "family", "junior",
+  "accessible", "non smoking", "smoking",
 ]
+
+const room_parts: List<Text> = [
+  "balcony", "terrace", "sea view", "city view", "garden view", "pool view", "river view",
+  "lake view", "mountain view",
+]
+
+const features: List<Text> = qualities + room_parts + ["suite", "studio"]
+
+// As in "Suite with Family Room", which isn't a "Family Suite".
+fn adds_a_room(words: [Text]) -> Bool {
+  after_opening(words).any(word => word is "room" | "suite" | "studio")
+}
+
+// As in "King, Accessible Terrace". A comma after "Accessible" would leave it about the room.
+fn qualifies_a_part(name: Str) -> Bool {
+  words = plain_words(name.replace(",", " and ").replace("(", " and ").replace(" - ", " and "))
+  rest = after_opening(words)
+  for at, word in rest {
+    if not qualities.has(word) and word is not "double" | "twin" | "single" { continue }
+    following = rest[at + 1..].first_items(2).join(" ")
+    if room_parts.any(part => following.starts_with(part)) { return true }
+  }
+
+  false
+}
+
+fn after_opening(words: [Text]) -> [Text] {
+  words[words.find_where(word => word is "with" | "and") else words.size..]
+}
 
 fn plain_words(name: Str) -> List<Text> {
   text = " {unicode.lower(name)} ".replace(" w/o ", " without ").replace(" w/", " with ")
