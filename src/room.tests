@@ -91,6 +91,11 @@ test "an unclear room isn't even the same as one that's described in the same wo
   expect not Room(name, bed_description).is_same_as(Room(name, bed_description))
 }
 
+test "beds that are in doubt aren't taken as certain" {
+  expect not Room("Deluxe", "1 king and a sofa").is_same_as(Room("Deluxe", "1 king and a sofa bed"))
+  expect Room("Deluxe (bed type not guaranteed)", "1 king").kind is none
+}
+
 test "a name that promises other beds, or more of them, makes a room unclear" {
   (name, bed_description) = each(
     ("Double Double", "1 double"),
