@@ -274,6 +274,35 @@ fn expect_judged(promised: [Bed], actual: [Bed], phrasing: Phrasing, opening: St
   expect (room.kind is not none) == (is_kept and not is_doubted)
 }
 
+test "whatever a room's beds, a doubt about them makes it unclear" (
+  actual: Beds,
+  phrasing: Phrasing,
+) {
+  listed = phrase(actual, phrasing)
+  expect Room("Deluxe", listed).kind is not none
+  for doubt in [
+    "bed type not guaranteed",
+    "no guarantee of bed type",
+    "beds may vary",
+    "bedding varies",
+    "subject to change",
+    "if available",
+    "as requested",
+    "bed requests noted",
+    "random bed type",
+    "unspecified bedding",
+    "bed type TBA",
+    "hotel's choice",
+  ] {
+    expect Room("Deluxe ({doubt})", listed).kind is none
+    expect Room("Deluxe", "{listed}, {doubt}").kind is none
+  }
+
+  for furniture in ["sofa", "a sofa", "2 sofas", "1 couch", "an armchair"] {
+    expect Room("Deluxe", "{listed} and {furniture}").kind is none
+  }
+}
+
 test "a room is unclear just when its name lists beds that it doesn't have" (
   actual: Beds,
   other: Beds,
