@@ -41,6 +41,9 @@ fn read_group(words: [Str]) -> (Size, Bed)? {
     return none
   }
 
+  // A sofa needn't be a bed.
+  if name is "sofa" | "sofas" and ending.last() is not some("bed" | "beds") { return none }
+
   (count else 1, bed)
 }
 
@@ -67,9 +70,13 @@ table bed_named(word: Str) -> Bed? {
   else                        => none
 }
 
-// Returns words such as "1 king + 2 single".
+// Returns words such as "2 single + 1 sofa bed".
 pub fn describe(beds: [Bed]) -> Text {
-  beds.chunks_by(bed => bed).map(same => "{same.size} {same[0].name}").join(" + ")
+  beds.chunks_by(bed => bed).map(same => "{same.size} {same[0].title()}").join(" + ")
+}
+
+fn Bed.title(self) -> Str {
+  if self is :sofa { "sofa bed" } else { @name }
 }
 
 // ## The beds that a room's name promises

@@ -4,7 +4,7 @@ test "the same beds read the same, however they're worded" {
   expect reading(each("1 king bed", "King", "one King-size bed", "1x KNG", " a king ")) == "1 king"
   expect reading(each("2 twin beds", "Two singles", "2 x SGL", "1 single + 1 single")) == "2 single"
   expect reading(each("1 double bed and a sofa bed", "Sofabed, DBL", "1 full & 1 sofa-bed"))
-    == "1 double + 1 sofa"
+    == "1 double + 1 sofa bed"
 }
 
 test "a king, a queen and a double are different beds" {

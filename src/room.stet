@@ -31,7 +31,11 @@ fn kind_of(name: Str, bed_description: Str) -> Kind? {
 }
 
 // These leave the choice of room or beds to the hotel.
-const hedges: List<Text> = ["or", "/", "|", "run", "roh", "request", "availability", "assigned"]
+const hedges: List<Text> = [
+  "or", "/", "|", "run", "roh", "request", "requests", "requested", "availability", "available",
+  "assigned", "guarantee", "guaranteed", "vary", "varies", "subject", "random", "unspecified",
+  "tba", "choice",
+]
 
 const qualities: List<Text> = [
   "standard", "classic", "superior", "deluxe", "premium", "executive", "family", "junior",
