@@ -82,6 +82,13 @@ test "a withdrawal counts whatever else is in its reply, and the search isn't ta
   expect findings.outcome is :out_of_time(some(reason)) and reason.starts_with("its reply can't")
 }
 
+test "an entry that can't be read doesn't cost the offers that come after it" {
+  bad = `{"type": "withdrawal", "number": 1, "id": 7}`
+  var http = fake([news(true, [Text(bad), atlas_offered(2, "a"), atlas_offered(3, "b")])])
+  findings = run(edit http, 200ms)
+  expect findings.ids() == ["a", "b"] and findings.outcome is :out_of_time(_)
+}
+
 test "a withdrawal or a replacement after a gap still ends the old offer" {
   var http = fake([
     news(false, [atlas_offered(1, "a"), atlas_offered(2, "b"), atlas_offered(3, "c")]),
