@@ -3,7 +3,7 @@ import json { Json, RawJson }
 import time
 import web
 import ./atlas_offer
-import ./book { Book, Change, out_of_order }
+import ./book { Book, Change }
 import ./polling { Findings, Progress }
 import ./stay { Stay }
 
@@ -37,7 +37,7 @@ pub fn search(api: web.Client, stay: Stay, deadline: Duration) -> Findings {
   // However the polling goes and ends, each offer stands as one of Atlas's changes left it, and no
   // reply had a later change to that offer.
   claim every id: Text {
-    is_unsettled(result.book, id)
+    is_unheard_of(result.book, id)
       or any fetch_news returned news { stands_by_one_of(news.changes, result.book, id) }
   }
 
@@ -130,13 +130,8 @@ spec fn has_heard(changes: [Change], book: Book) -> Bool {
   every change in changes { change.number <= book.last_number(change.id) }
 }
 
-// The offer has had no change yet, or is named to the traveler as having had one out of order.
-spec fn is_unsettled(book: Book, id: Text) -> Bool {
-  match book.listings.get(id) {
-    none => book.last_number(id) == 0
-    some(:unusable(reason)) => reason == out_of_order
-    some(:priced(_)) => false
-  }
+spec fn is_unheard_of(book: Book, id: Text) -> Bool {
+  book.listings.get(id) is none and book.last_number(id) == 0
 }
 
 spec fn stands_by_one_of(changes: [Change], book: Book, id: Text) -> Bool {
@@ -152,7 +147,6 @@ spec fn has_moved_on(before: Book, book: Book, changes: [Change]) -> Bool {
     before.last_number(id) <= book.last_number(id)
       and ((before.last_number(id) == book.last_number(id)
           and before.listings.get(id) == book.listings.get(id))
-        or is_unsettled(book, id)
         or stands_by_one_of(changes, book, id))
   }
 }

@@ -154,14 +154,13 @@ test "each offer stands as the latest change that was heard left it" (
     if is_finished { break }
   }
 
-  var offered = List<Text>(), waiting = List<Text>()
+  var offered = List<Text>()
   for id in OfferId.all {
     latest = heard.filter(number => number > 0 and history[number - 1].id == id).max() else continue
-    if history[latest - 1].is_withdrawal { continue }
-    if latest <= in_turn { offered.push("{id.name} {latest}") } else { waiting.push(id.name) }
+    if not history[latest - 1].is_withdrawal { offered.push("{id.name} {latest}") }
   }
 
   expect findings.book.offers().map(offer => "{offer.id} {offer.hotel.name}") == offered
-  expect findings.book.unusable().map(((id, _)) => id) == waiting
+  expect findings.book.unusable() == []
   expect (findings.outcome is :finished) == is_finished
 }
