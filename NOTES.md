@@ -51,9 +51,8 @@
   costlier of two that begin together. A rule from booking begins before any deadline, even a past one.
   Penalties are compared as amounts, from when the polling ends.
 - A hotel's deadline that a clock change skips or repeats is taken at its earlier reading.
-- An Atlas change that comes out of order ends the old offer at once. New terms wait until they come in
-  turn, and meanwhile the offer is named as one that couldn't be compared. So is an offer whose change
-  has a number and an id, but can't otherwise be read.
+- An Atlas change counts even if earlier ones are missing, though Atlas hasn't finished until they come.
+  If it has a number and an id but can't otherwise be read, its offer couldn't be compared.
 - A Borealis rate whose id or hotel can't be read is left out, and so is its earlier version.
 - A supplier is asked again after half a second, or after its Retry-After, and each call has 10 s. Errors
   and garbled replies are retried until the deadline. A refusal such as 401, or a reply over 64 MiB,

@@ -65,9 +65,7 @@ They're about calls that return, so they don't rule out a panic or a hang.
 - There's no total if a child has no rate or several. Otherwise there is one, up to a trillion cents.
 
 **Replaced and withdrawn offers,** however the polling goes and ends
-- Each Atlas offer stands as the highest-numbered change that was read for it left it, or else is set
-  aside as out of order. A change that comes in turn is taken in, unless a later one has overtaken it.
-  That nothing stays set aside once the gaps are filled is only tested.
+- Each Atlas offer stands as the highest-numbered change that was read for it left it.
 - Borealis's offers all come from one list, and no list that was read had a higher revision.
 - The offers that are compared are all of those that could be priced, and no others.
 - A supplier counts as finished only if its last reply said so and no entry of it was reported as left

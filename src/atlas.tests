@@ -45,7 +45,7 @@ test "at the deadline it keeps what has come, and what was going wrong" {
   var http = fake([news(false, [atlas_offered(1, "a")]), news(true, [atlas_offered(3, "b")])])
   findings = run(edit http, 700ms)
   expect findings.outcome == :out_of_time("its reply can't be used: change 2 is missing")
-  expect findings.ids() == ["a"]
+  expect findings.ids() == ["a", "b"]
 }
 
 test "a trouble that has passed isn't reported" {
@@ -92,11 +92,11 @@ test "an entry that can't be read doesn't cost the offers that come after it" {
 test "a withdrawal or a replacement after a gap still ends the old offer" {
   var http = fake([
     news(false, [atlas_offered(1, "a"), atlas_offered(2, "b"), atlas_offered(3, "c")]),
-    news(true, [atlas_withdrawn(5, "a"), atlas_offered(6, "b")]),
+    news(true, [atlas_withdrawn(5, "a"), atlas_offered(6, "b", atlas_terms.replace("BB", "RO"))]),
   ])
   findings = run(edit http, 700ms)
-  expect findings.ids() == ["c"]
-  expect findings.book.unusable() == [("b", "its latest change came out of order")]
+  expect findings.ids() == ["b", "c"] and findings.book.offers()[0].perks == [:wifi]
+  expect findings.outcome == :out_of_time("its reply can't be used: change 4 is missing")
 }
 
 test "filling a gap doesn't bring back an offer that's known to be withdrawn, or end the search" {

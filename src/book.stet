@@ -20,8 +20,6 @@ pub fn Book.new() -> Book { Book {} }
 // A new or replaced offer, or with no `listing`, a withdrawn one. Changes are numbered from 1.
 pub data Change { number: Size, id: Text, listing: Listing? }
 
-pub const out_of_order = "its latest change came out of order"
-
 pub data MissedChange { number: Int }
 
 MissedChange is Shown {
@@ -33,15 +31,18 @@ pub fn Book.apply(edit self, change: Change) {
   spec is_in_turn = change.number == old @revision + 1
   claim @revision == if is_in_turn { change.number } else { old @revision }
 
-  // The next change is taken in, unless a later one to the same offer has already come.
-  claim if is_in_turn and change.number >= (old self).last_number(change.id) {
+  // A later change to an offer is taken in, whatever is missing before it.
+  claim if change.number > (old self).last_number(change.id) {
     @listings.get(change.id) == change.listing
   }
 
-  // No other change can bring an offer in, or back.
-  claim if not is_in_turn and @listings.get(change.id) is some(:priced(_)) {
-    identical(self, old self)
+  // So is the next change, even if it has already come out of turn.
+  claim if is_in_turn and change.number == (old self).last_number(change.id) {
+    @listings.get(change.id) == change.listing
   }
+
+  // An earlier change can't bring an offer back.
+  claim if change.number < (old self).last_number(change.id) { identical(@listings, old @listings) }
 
   // A repeat changes nothing.
   claim if not is_in_turn and change.number <= (old self).last_number(change.id) {
@@ -60,15 +61,13 @@ pub fn Book.apply(edit self, change: Change) {
   is_next = change.number == @revision + 1
   if is_next { @revision = change.number }
 
-  // Even out of turn, a later change shows that the offer isn't what it was. Its new terms wait
-  // until the supplier sends them again in turn.
+  // A change has the offer's whole terms, so it needn't wait for the ones before it.
   last = @last_number(change.id)
   if change.number < last or (change.number == last and not is_next) { return }
 
   @last_numbers[change.id] = change.number
   match change.listing {
-    some(listing) if is_next => @listings[change.id] = listing
-    some(_) => @listings[change.id] = :unusable(out_of_order)
+    some(listing) => @listings[change.id] = listing
     none => _ = @listings.swap_remove(change.id)
   }
 }
