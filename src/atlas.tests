@@ -89,6 +89,12 @@ test "an entry that can't be read doesn't cost the offers that come after it" {
   expect findings.ids() == ["a", "b"] and findings.outcome is :out_of_time(_)
 }
 
+test "a change numbered 0 isn't passed over in silence" {
+  entry = each(atlas_withdrawn(0, "a"), atlas_offered(0, "b"))
+  var http = fake([news(true, [atlas_offered(1, "a"), entry])])
+  expect run(edit http, 200ms).outcome is :out_of_time(some(reason)) and reason.contains("number")
+}
+
 test "a withdrawal or a replacement after a gap still ends the old offer" {
   var http = fake([
     news(false, [atlas_offered(1, "a"), atlas_offered(2, "b"), atlas_offered(3, "c")]),
