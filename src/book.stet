@@ -17,8 +17,11 @@ pub type Book {
 
 pub fn Book.new() -> Book { Book {} }
 
-// A new or replaced offer, or with no `listing`, a withdrawn one. Changes are numbered from 1.
-pub data Change { number: Size, id: Text, listing: Listing? }
+// A new or replaced offer, or with no `listing`, a withdrawn one.
+pub data Change { number: ChangeNumber, id: Text, listing: Listing? }
+
+// The book keeps 0 to mean that there has been no change.
+pub type ChangeNumber = Size where it >= 1
 
 pub data MissedChange { number: Int }
 
