@@ -3,7 +3,7 @@ import json { Json, RawJson }
 import time
 import web
 import ./atlas_offer
-import ./book { Book, Change }
+import ./book { Book, Change, ChangeNumber }
 import ./polling { Findings, Progress }
 import ./stay { Stay }
 
@@ -24,11 +24,11 @@ data Search is Json { id: Text }
 data Reply is Json { done: Bool, changes: List<RawJson> }
 
 type Entry = offer(Offered) | withdrawal(Heading)
-data Offered { number: Size, id: Text, terms: RawJson }
+data Offered { number: ChangeNumber, id: Text, terms: RawJson }
 Entry is Json { tag = :member("type") }
 
 // What every entry has, whatever its type.
-data Heading is Json { number: Size, id: Text }
+data Heading is Json { number: ChangeNumber, id: Text }
 
 // A reply's readable changes, in order. `flaw` says why some other entry couldn't be read.
 data News { changes: List<Change>, is_done: Bool, flaw: Text? }
