@@ -150,6 +150,14 @@ test "the deadline cuts both suppliers short, and what they had so far is shown"
   })
 }
 
+test "a supplier that takes 11 s to answer is heard" {
+  with_suppliers(() => {
+    list = borealis_snapshot(1, "complete", [borealis_terms])
+    set_peer_behavior("borealis", Behavior { body: list, delay: 11s })
+    expect run_command(trip) == CommandResult { stdout: whole_list }
+  })
+}
+
 test "a supplier that asks for a wait gets it" {
   with_suppliers(() => {
     set_peer_behavior("borealis", Behavior {
