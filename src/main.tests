@@ -158,6 +158,17 @@ test "a supplier that takes 11 s to answer is heard" {
   })
 }
 
+type Seconds = Int where 1 <= it <= 120
+
+test "however slow a supplier is, a long enough deadline lets it finish" (seconds: Seconds) {
+  // This one reply suits every call to either supplier.
+  body = `{"id": "s1", "done": true, "changes": [], "revision": 1, "status": "complete", "properties": []}`
+  with_suppliers(() => {
+    set_peer_behavior(each("atlas", "borealis"), Behavior { body, delay: 1s * seconds })
+    expect run_command("{trip} --deadline {5 * seconds}s").exit_code == 0
+  })
+}
+
 test "a supplier that asks for a wait gets it" {
   with_suppliers(() => {
     set_peer_behavior("borealis", Behavior {
