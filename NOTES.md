@@ -54,7 +54,7 @@
 - An Atlas change counts even if earlier ones are missing, though Atlas hasn't finished until they come.
   If it has a number and an id but can't otherwise be read, its offer couldn't be compared.
 - A Borealis rate whose id or hotel can't be read is left out, and so is its earlier version.
-- A supplier is asked again after half a second, or after its Retry-After, and each call has 10 s. Errors
-  and garbled replies are retried until the deadline. A refusal such as 401, or a reply over 64 MiB,
-  ends that supplier's polling.
+- A supplier is asked again after half a second, or after its Retry-After. A call has 10 s at first, and
+  that doubles each time it isn't enough. Errors and garbled replies are retried until the deadline. A
+  refusal such as 401, or a reply over 64 MiB, ends that supplier's polling.
 - The deadline ends the waiting. Reading what has already come, and comparing it, can run past it.

@@ -51,16 +51,16 @@ pub fn search(api: web.Client, stay: Stay, deadline: Duration) -> Findings {
   claim if result.outcome is :finished { last take_in returned :finished }
 
   var book = Book(), started: Text? = none
-  outcome = polling.poll(deadline, () => {
-    search_id = started else start(api, stay)
+  outcome = polling.poll(deadline, timeout => {
+    search_id = started else start(api, stay, timeout)
     started = search_id
-    take_in(fetch_news(api, search_id, book.revision, stay), edit book)
+    take_in(fetch_news(api, search_id, book.revision, stay, timeout), edit book)
   })
 
   Findings { supplier: :atlas, book, outcome }
 }
 
-fn start(api: web.Client, stay: Stay) -> Text {
+fn start(api: web.Client, stay: Stay, timeout: Duration) -> Text {
   question = json.encode(Question {
     city: stay.city,
     check_in: stay.check_in,
@@ -70,7 +70,8 @@ fn start(api: web.Client, stay: Stay) -> Text {
     currency: stay.currency,
   })
 
-  polling.fetch<Search>(api, "/searches", web.Request { method: "POST", body: :json(question) }).id
+  request = web.Request { method: "POST", body: :json(question) }
+  polling.fetch<Search>(api, "/searches", timeout, request).id
 }
 
 fn take_in(news: News, edit book: Book) -> Progress {
@@ -94,8 +95,8 @@ fn take_in(news: News, edit book: Book) -> Progress {
   if news.is_done { :finished } else { :searching }
 }
 
-fn fetch_news(api: web.Client, search_id: Str, after: Size, stay: Stay) -> News {
-  reply = polling.fetch<Reply>(api, "/searches/{search_id}/changes?after={after}")
+fn fetch_news(api: web.Client, search_id: Str, after: Size, stay: Stay, timeout: Duration) -> News {
+  reply = polling.fetch<Reply>(api, "/searches/{search_id}/changes?after={after}", timeout)
   var changes = List<Change>(), flaw: Text? = none
   for entry in reply.changes {
     changes.push(read_change(entry, stay) catch e {

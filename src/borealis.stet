@@ -35,7 +35,8 @@ pub fn search(api: web.Client, stay: Stay, deadline: Duration) -> Findings {
   }
 
   var book = Book()
-  outcome = polling.poll(deadline, () => take_in(fetch_snapshot(api, stay), edit book))
+  outcome =
+    polling.poll(deadline, timeout => take_in(fetch_snapshot(api, stay, timeout), edit book))
   Findings { supplier: :borealis, book, outcome }
 }
 
@@ -53,11 +54,11 @@ fn take_in(take snapshot: Snapshot, edit book: Book) -> Progress {
   if is_current and snapshot.status is :complete { :finished } else { :searching }
 }
 
-fn fetch_snapshot(api: web.Client, stay: Stay) -> Snapshot {
+fn fetch_snapshot(api: web.Client, stay: Stay, timeout: Duration) -> Snapshot {
   ages = stay.child_ages.map(age => "{age}").join(",")
   trip: Url = "/availability?city={stay.city}&arrive={stay.check_in}&nights={stay.nights()}"
   path: Url = "{trip}&adults={stay.adults}&children={ages}&currency={stay.currency}"
-  polling.fetch<Reply>(api, path).snapshot(stay)
+  polling.fetch<Reply>(api, path, timeout).snapshot(stay)
 }
 
 fn Reply.snapshot(self, stay: Stay) -> Snapshot {

@@ -6,6 +6,7 @@ import ./book { Book }
 import ./offer { Supplier }
 
 const interval = 500ms
+const first_patience = 10s
 const max_reply_bytes = 64 << 20
 
 pub data Findings { supplier: Supplier, book: Book, outcome: Outcome }
@@ -18,17 +19,18 @@ pub type Progress = searching | finished
 // A `passing` trouble is worth another try, after the wait that the supplier asked for.
 pub type Trouble = passing(reason: Text, wait: Duration) | lasting(Text)
 
-// `ask` makes one round of calls, and keeps what it learns.
-pub fn poll(deadline: Duration, ask: fn() -> Progress fails Trouble) -> Outcome {
+// `ask` makes one round of calls, and keeps what it learns. It's given the time limit for each.
+pub fn poll(deadline: Duration, ask: fn(Duration) -> Progress fails Trouble) -> Outcome {
   tasks.limit_waits(deadline, () => ask_until_stopped(ask))
 }
 
-fn ask_until_stopped(ask: fn() -> Progress fails Trouble) -> Outcome {
-  var last_trouble: Text? = none
+fn ask_until_stopped(ask: fn(Duration) -> Progress fails Trouble) -> Outcome {
+  var last_trouble: Text? = none, patience = first_patience
   loop {
     var pause = interval
+    began = Clock.monotonic()
     {
-      if ask() is :finished { return :finished }
+      if ask(patience) is :finished { return :finished }
       last_trouble = none
     } catch trouble {
       // A call that the deadline cut short says nothing about the supplier.
@@ -38,6 +40,9 @@ fn ask_until_stopped(ask: fn() -> Progress fails Trouble) -> Outcome {
         :passing(reason, wait) => {
           last_trouble = reason
           pause = max(interval, wait)
+
+          // A call that was lost is best made again soon, but a slow supplier needs longer.
+          if Clock.monotonic() - began >= patience { patience = patience * 2 }
         }
       }
     }
@@ -50,9 +55,10 @@ fn ask_until_stopped(ask: fn() -> Progress fails Trouble) -> Outcome {
 pub fn fetch<T: Json + Owned>(
   api: web.Client,
   path: Url,
+  timeout: Duration,
   request: web.Request = web.Request {},
 ) -> T {
-  call = web.Request { ..request, effect: :reads, max_body: max_reply_bytes }
+  call = web.Request { ..request, timeout, effect: :reads, max_body: max_reply_bytes }
   match web.verdict(call, api.send(path, call)) {
     :done(response) => json.decode<T>(response.body) catch e { fail unreadable("{e}") }
     :retry(e) | :busy(e) | :outcome_unknown(e) =>
