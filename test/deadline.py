@@ -1,0 +1,39 @@
+#!/usr/bin/env python3
+# A reply that takes long to read mustn't hold up the deadline or the other supplier. This needs the
+# built program, since work takes no time on a test's clock.
+import os
+import pathlib
+import sys
+import time
+
+sys.dont_write_bytecode = True
+sys.path.insert(0, str(pathlib.Path(__file__).resolve().parent.parent / "demo"))
+import suppliers
+
+DEADLINE, SLACK = 4, 3
+COMMAND = [os.environ["PROGRAM"], *f"Lisbon --check-in 2035-06-10 --check-out 2035-06-13 --deadline {DEADLINE}s".split()]
+
+
+def atlas(count, extras):
+    return [
+        suppliers.atlas_offer(f"a{n}", "Suite", "King", "RO", 100, suppliers.FLEXIBLE, extras=extras)
+        for n in range(count)
+    ]
+
+
+def borealis(count, extras):
+    rate = suppliers.borealis_rate("", "Studio", "King", "Room only", 30000, {"type": "nonRefundable"})
+    return [{"code": "H100", "name": "Inn", "rates": [{**rate, "rateId": f"b{n}", "amenities": extras} for n in range(count)]}]
+
+
+def check(changes, lists, *expected):
+    start = time.monotonic()
+    result = suppliers.run(COMMAND, changes, lists, int(os.environ["PORT"]), capture_output=True, text=True)
+    took = time.monotonic() - start
+    assert took < DEADLINE + SLACK, f"it took {took:.0f} s, with a deadline of {DEADLINE} s"
+    assert all(text in result.stdout for text in expected), result.stdout[:500] + result.stderr
+
+
+# The sound supplier has its offer ready at the third poll.
+extras = [f"x{n}" for n in range(150_000)]
+check([atlas(1, extras)], [[], [], borealis(1, [])], "Borealis finished.", "[Borealis b0]")
