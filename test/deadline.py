@@ -34,6 +34,9 @@ def check(changes, lists, *expected):
     assert all(text in result.stdout for text in expected), result.stdout[:500] + result.stderr
 
 
-# The sound supplier has its offer ready at the third poll.
-extras = [f"x{n}" for n in range(150_000)]
-check([atlas(1, extras)], [[], [], borealis(1, [])], "Borealis finished.", "[Borealis b0]")
+# The work is either all in one offer, or spread over many. The sound supplier has its offer ready
+# at the third poll.
+for count, size in [(1, 150_000), (50, 20_000)]:
+    extras = [f"x{n}" for n in range(size)]
+    check([atlas(count, extras)], [[], [], borealis(1, [])], "Borealis finished.", "[Borealis b0]")
+    check([[], [], atlas(1, [])], [borealis(count, extras)], "Atlas finished.", "[Atlas a0]")
