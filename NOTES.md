@@ -57,4 +57,5 @@
 - A supplier is asked again after half a second, or after its Retry-After. A call has 10 s at first, and
   that doubles each time it isn't enough. Errors and garbled replies are retried until the deadline. A
   refusal such as 401, or a reply over 64 MiB, ends that supplier's polling.
-- The deadline ends the waiting. Reading what has already come, and comparing it, can run past it.
+- The deadline ends the waiting and the reading, so a reply that hasn't all been read by then doesn't
+  count. Comparing and printing the offers come after it.

@@ -71,7 +71,8 @@ fn start(api: web.Client, stay: Stay, timeout: Duration) -> Text {
   })
 
   request = web.Request { method: "POST", body: :json(question) }
-  polling.fetch<Search>(api, "/searches", timeout, request).id
+  body = polling.fetch(api, "/searches", timeout, request)
+  polling.read(() => json.decode<Search>(body).id)
 }
 
 fn take_in(news: News, edit book: Book) -> Progress {
@@ -96,16 +97,20 @@ fn take_in(news: News, edit book: Book) -> Progress {
 }
 
 fn fetch_news(api: web.Client, search_id: Str, after: Size, stay: Stay, timeout: Duration) -> News {
-  reply = polling.fetch<Reply>(api, "/searches/{search_id}/changes?after={after}", timeout)
+  body = polling.fetch(api, "/searches/{search_id}/changes?after={after}", timeout)
+  polling.read(() => json.decode<Reply>(body).news(stay))
+}
+
+fn Reply.news(self, stay: Stay) -> News {
   var changes = List<Change>(), flaw: Text? = none
-  for entry in reply.changes {
+  for entry in @changes {
     changes.push(read_change(entry, stay) catch e {
       flaw = "a change: {e}"
       continue
     })
   }
 
-  News { changes: changes.sorted_by(change => change.number), is_done: reply.done, flaw }
+  News { changes: changes.sorted_by(change => change.number), is_done: @done, flaw }
 }
 
 fn read_change(source: RawJson, stay: Stay) -> Change {

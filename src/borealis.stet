@@ -58,7 +58,8 @@ fn fetch_snapshot(api: web.Client, stay: Stay, timeout: Duration) -> Snapshot {
   ages = stay.child_ages.map(age => "{age}").join(",")
   trip: Url = "/availability?city={stay.city}&arrive={stay.check_in}&nights={stay.nights()}"
   path: Url = "{trip}&adults={stay.adults}&children={ages}&currency={stay.currency}"
-  polling.fetch<Reply>(api, path, timeout).snapshot(stay)
+  body = polling.fetch(api, path, timeout)
+  polling.read(() => json.decode<Reply>(body).snapshot(stay))
 }
 
 fn Reply.snapshot(self, stay: Stay) -> Snapshot {

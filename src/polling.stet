@@ -1,5 +1,6 @@
 // Asks a supplier for news again and again, until it has finished or the time is up.
-import json { Json }
+import cores
+import json
 import tasks
 import web
 import ./book { Book }
@@ -51,20 +52,28 @@ fn ask_until_stopped(ask: fn(Duration) -> Progress fails Trouble) -> Outcome {
   }
 }
 
-// Every call to a supplier only asks, so any of them can safely be made again.
-pub fn fetch<T: Json + Owned>(
+// Returns the reply's body. Every call to a supplier only asks, so any of them can safely be made
+// again.
+pub fn fetch(
   api: web.Client,
   path: Url,
   timeout: Duration,
   request: web.Request = web.Request {},
-) -> T {
+) -> List<u8> {
   call = web.Request { ..request, timeout, effect: :reads, max_body: max_reply_bytes }
   match web.verdict(call, api.send(path, call)) {
-    :done(response) => json.decode<T>(response.body) catch e { fail unreadable("{e}") }
+    :done(response) => response.body
     :retry(e) | :busy(e) | :outcome_unknown(e) =>
       fail Trouble.passing(e.operator_message(), e.wait())
     :give_up(e, _) => fail Trouble.lasting(e.operator_message())
   }
+}
+
+// Reads a reply on another thread, so that however long that takes, the other supplier is still
+// polled and the deadline still ends it.
+pub fn read<R: Copy + Owned>(work: pure fn() -> R fails json.Error) -> R {
+  done = cores.compute(work) catch e { fail unreadable("{e}") }
+  done else fail unreadable("there was no time to read it")
 }
 
 // The reply may have been cut off or have come from a proxy, so the next one may be good.
