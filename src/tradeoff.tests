@@ -28,6 +28,14 @@ test "the first choice of its room is measured against the hotel's cheapest" {
   expect of(unclear, [king("a", 100)], day(0))?.gains == [:maybe_other_room]
 }
 
+test "a room that only failed to match isn't sold as a different one" {
+  (name, other) =
+    each(("Deluxe King", "Deluxe Room with 1 King Bed"), ("Double Room", "Standard Double Room"))
+  cheap = Offer { ..king("cheap", 100), room: Room(name, "1 king") }
+  dear = Offer { ..king("dear", 120), room: Room(other, "1 king") }
+  expect of(dear, [cheap], day(0))?.gains == [:maybe_other_room]
+}
+
 type Small = Int where 0 <= it <= 5
 
 fn small_policy(steps: [(Small, Small)]) -> Policy {
