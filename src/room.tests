@@ -1,3 +1,7 @@
+import ./offer { Offer }
+import ./samples { day, king }
+import ./tradeoff
+
 fn same_with_a_king(name: Str, other: Str) -> Bool {
   Room(name, "1 king bed").is_same_as(Room(other, "King"))
 }
@@ -223,6 +227,29 @@ test "a room that's described in known words is the same, however it's worded" (
   }
 
   expect worded(meanings, styles).is_same_as(worded(meanings, other_styles))
+}
+
+fn is_sold_as_different(room: Room, rival: Room) -> Bool {
+  (dear, cheap) = (Offer { ..king("b", 120), room }, Offer { ..king("a", 100), room: rival })
+  tradeoff.of(dear, [cheap], day(0))?.gains == [:other_room]
+}
+
+test "a room is sold as different just when it's known to be" (
+  meanings: Picks,
+  styles: Picks,
+  other_styles: Picks,
+) {
+  room = worded(meanings, styles)
+  reworded = worded(meanings, other_styles)
+  for remark in ["", "(renovated)", "1 bedroom", "- Best Rate", "Standard", "Non-smoking"] {
+    same = Room("{reworded.name} {remark}", reworded.bed_description)
+    expect not is_sold_as_different(room, same) and not is_sold_as_different(same, room)
+  }
+
+  var other_beds = meanings
+  other_beds[6] = u8(meanings[6] % bed_choices.size + 1)
+  expect is_sold_as_different(room, worded(other_beds, other_styles))
+  expect is_sold_as_different(Room("Deluxe, Sea View", "king"), Room("Deluxe", "king"))
 }
 
 test "a quality means one thing for the room, and another for each part of it" {
