@@ -43,7 +43,9 @@
   denies a known meal or extra, such as "Breakfast not included", is left out unless another promises it.
 - Of offers that are equal in every respect, one is shown: Atlas's before Borealis's, then the first id.
 - A hotel goes by the name that its cheapest choice gives it. Hotels and choices are cheapest first.
-- A choice is measured against the cheapest for the same room, or else the hotel's cheapest.
+- A choice is measured against the cheapest for the same room, or else the hotel's cheapest. It's
+  only called a different room for other beds, or if both names are understood and differ in more than
+  "standard" and "non-smoking".
 - A child is 0 to 17. An offer needs exactly one rate for each child's age to be priced.
 - A percentage is taken once, on the whole stay, and half a cent goes up. An amount with a fraction of a
   cent, or above a trillion cents, can't be priced.

@@ -18,6 +18,20 @@ pub fn Room.new(name: Str, bed_description: Str) -> Room {
 
 pub fn Room.is_same_as(self, other: Room) -> Bool { @kind is not none and @kind == other.kind }
 
+// Two rooms that don't match may still be one room in other words.
+pub fn Room.surely_differs_from(self, other: Room) -> Bool {
+  (some(mine), some(theirs)) = (@kind, other.kind) else return false
+  if mine.beds != theirs.beds { return true }
+  mine.is_understood() and theirs.is_understood() and mine.marked() != theirs.marked()
+}
+
+fn Kind.is_understood(self) -> Bool { @features.all(each => features.has(each)) }
+
+// Leaves out what a supplier may not think worth saying.
+fn Kind.marked(self) -> List<Text> {
+  @features.filter(each => each is not "standard" | "non smoking")
+}
+
 fn kind_of(name: Str, bed_description: Str) -> Kind? {
   found = try beds.read(bed_description)
   words = plain_words(name)

@@ -34,8 +34,8 @@ pub fn of(choice: Offer, cheaper: [Offer], now: Moment) -> Tradeoff? {
 }
 
 fn room_change(choice: Offer, rival: Offer) -> List<Advantage> {
-  if choice.room.kind is none or rival.room.kind is none { return [:maybe_other_room] }
-  if choice.room.is_same_as(rival.room) { [] } else { [:other_room] }
+  if choice.room.is_same_as(rival.room) { return [] }
+  if choice.room.surely_differs_from(rival.room) { [:other_room] } else { [:maybe_other_room] }
 }
 
 fn caveat_change(choice: Offer, rival: Offer) -> List<Advantage> {
