@@ -63,6 +63,11 @@ test "an extra that may be a restriction is a caveat" {
   expect priced(atlas_terms.replace("wifi", "No window")).caveats == ["no window"]
 }
 
+test "an unknown field in a penalty, or a null for an optional age, doesn't cost the offer" {
+  expect reason_after(`"nights": 1`, `"nights": 1, "note": "first night"`) == "priced"
+  expect reason_after(`"min_age": 13`, `"min_age": null`) == "priced"
+}
+
 test "an offer with no beds is priced, but unclear" {
   expect priced(atlas_terms.replace(`"beds": "King",`, "")).room.kind is none
 }
