@@ -278,3 +278,9 @@ test "drawn terms get the total and the penalties of a plain bill" (draft: Draft
     expect found.policy.penalty_at(when) == draft.cost_to_cancel(trip, at_booking, when)
   }
 }
+
+test "unknown fields, and nulls for optional ones, change nothing" (draft: Draft, trip: Trip) {
+  source = draft.source(trip)
+  padded = samples.padded(source, "beds extras percent amount per min_age max_nights from nights")
+  expect read("a1", padded, trip.stay()) == read("a1", source, trip.stay())
+}

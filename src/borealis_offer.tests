@@ -166,3 +166,9 @@ test "drawn rates get the total and the penalties of a plain bill" (draft: Draft
     expect found.policy.penalty_at(start - 1us) == draft.cost_to_cancel(at_booking, hour - 1)
   }
 }
+
+test "unknown fields, and nulls for optional ones, change nothing" (draft: Draft, trip: Trip) {
+  (source, hotel) = (draft.source(trip), Hotel { code: "H1", name: "Inn" })
+  padded = samples.padded(source, "bedding amenities children fromAge")
+  expect read("b1", hotel, padded, trip.stay()) == read("b1", hotel, source, trip.stay())
+}

@@ -114,3 +114,23 @@ pub fn borealis_snapshot(revision: Int, status: Str, rates: [Text]) -> Text {
     json.object().put("code", "H1").put("name", "Hotel Miramar").raw_list("rates", rates).finish()
   "\{\"revision\": {revision}, \"status\": \"{status}\", \"properties\": [{hotel}]\}"
 }
+
+// Gives every object an unknown field, and a null for each of the names that it lacks.
+pub fn padded(source: Str, names: Str) -> Text {
+  var tree = json.Tree.read_json(source) else panic("a test's JSON is valid")
+  pad(edit tree, names)
+  tree.json()
+}
+
+fn pad(edit tree: json.Tree, names: Str) {
+  match edit tree {
+    :list(items) => for edit item in items { pad(edit item, names) }
+    :object(fields) => fields.value.edit_each((_, value) => pad(edit value, names))
+    else => return
+  }
+
+  _ = tree.put("note", :text("x"))
+  for name in names.words() {
+    if tree.get(name) is none { _ = tree.put(name, :null) }
+  }
+}
