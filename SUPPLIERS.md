@@ -1,7 +1,7 @@
 # The suppliers' APIs
 
 Both take their token as `Authorization: Bearer …`, answer in JSON, and give a hotel the same `code`.
-Unknown fields are ignored. demo/suppliers.py has working examples of both.
+Unknown fields are ignored, and an optional one may be null. demo/suppliers.py has working examples.
 
 ## Atlas
 

@@ -36,20 +36,23 @@ data Tax {
   percent: Percent?,
   amount: Written?,
   per: Unit?,
-  min_age: Size = 0,
+  min_age: Size?,
   max_nights: Size?,
 }
 
 // With no `from`, it applies from the moment of booking.
 data Rule { from: Deadline?, penalty: Penalty }
 data Deadline { days_before: Size, at: time.TimeOfDay }
-type Penalty = nights(Size) | percent(Percent) | amount(Written)
 
-table Flaw     | message: Str {
-  wrong_nights | "it doesn't have one rate for each night"
-  unclear_tax  | "a tax is neither a plain percentage nor an amount per something"
-  unknown_zone | "its hotel's time zone is unknown"
-  bad_deadline | "a cancellation deadline is outside the calendar"
+// It has just one of these. As a variant, it would be refused for having an unknown field.
+data Penalty { nights: Size?, percent: Percent?, amount: Written? }
+
+table Flaw        | message: Str {
+  wrong_nights    | "it doesn't have one rate for each night"
+  unclear_tax     | "a tax is neither a plain percentage nor an amount per something"
+  unclear_penalty | "a penalty isn't just one of nights, a percentage or an amount"
+  unknown_zone    | "its hotel's time zone is unknown"
+  bad_deadline    | "a cancellation deadline is outside the calendar"
 }
 
 Flaw is Shown {
@@ -102,12 +105,13 @@ fn Terms.first_nights(self, count: Size) -> Cents {
 }
 
 fn Tax.charge(self, currency: Currency) -> Charge {
+  min_age = @min_age else 0
   amount: price.Amount = match (@percent, @amount, @per) {
-    (some(percent), none, none) if @min_age == 0 and @max_nights is none => :percent(percent)
+    (some(percent), none, none) if min_age == 0 and @max_nights is none => :percent(percent)
     (none, some(written), some(per)) => :fixed(Fixed {
       cents: money.from_written(written, currency),
       per,
-      min_age: @min_age,
+      min_age,
       max_nights: @max_nights,
     })
     else => fail Flaw.unclear_tax
@@ -117,10 +121,11 @@ fn Tax.charge(self, currency: Currency) -> Charge {
 }
 
 fn Terms.step(self, rule: Rule, paid: Cents, check_in: time.Date) -> Step {
-  penalty = match rule.penalty {
-    :nights(count) => @first_nights(count)
-    :percent(percent) => money.percent_of(paid, percent)
-    :amount(written) => money.from_written(written, @currency)
+  penalty = match (rule.penalty.nights, rule.penalty.percent, rule.penalty.amount) {
+    (some(count), none, none) => @first_nights(count)
+    (none, some(percent), none) => money.percent_of(paid, percent)
+    (none, none, some(written)) => money.from_written(written, @currency)
+    else => fail Flaw.unclear_penalty
   }
 
   deadline = rule.from else return cancellation.from_booking(penalty)

@@ -80,6 +80,8 @@ test "an offer that can't be totaled or compared says why" {
   expect reason_after(`"percent": 6`, `"percent": 6, "amount": 1`) == Flaw.unclear_tax.message
   expect reason_after(`"percent": 6`, `"percent": 6, "max_nights": 1`) == Flaw.unclear_tax.message
   expect reason_after(`"per": "guest_night", `, "") == Flaw.unclear_tax.message
+  expect reason_after(`"nights": 1`, `"nights": 1, "amount": 5`) == Flaw.unclear_penalty.message
+  expect reason_after(`"nights": 1`, `"weeks": 1`) == Flaw.unclear_penalty.message
   expect reason_after("Europe/Lisbon", "Atlantis") == Flaw.unknown_zone.message
   expect reason_after(`"days_before": 2`, `"days_before": 9999999`) == Flaw.bad_deadline.message
   expect reason_after(`"taxes"`, `"other"`) == `"taxes": is needed`

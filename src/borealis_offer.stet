@@ -24,7 +24,7 @@ data Rate {
 
 data Money { cents: Cents, currency: Currency }
 data Children { free_under: Size, max_age: Size, cents_per_night: Cents }
-data Fee { label: Text, price: Money, basis: Basis, from_age: Size = 0, pay_at_property: Bool }
+data Fee { label: Text, price: Money, basis: Basis, from_age: Size?, pay_at_property: Bool }
 
 table Basis            | unit: price.Unit {
   per_stay             | :stay
@@ -89,7 +89,11 @@ fn Children.rates(self) -> List<ChildRate> {
 fn Fee.charge(self, stay: Stay) -> Charge {
   Charge {
     name: @label,
-    amount: :fixed(Fixed { cents: @price.cents_for(stay), per: @basis.unit, min_age: @from_age }),
+    amount: :fixed(Fixed {
+      cents: @price.cents_for(stay),
+      per: @basis.unit,
+      min_age: @from_age else 0,
+    }),
     due: if @pay_at_property { :at_hotel } else { :at_booking },
   }
 }
