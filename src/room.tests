@@ -135,6 +135,10 @@ test "a name that agrees with its beds leaves a room clear" {
   expect Room(name, bed_description).kind is not none
 }
 
+test "a name that counts its single beds correctly leaves a room clear" {
+  expect Room("Twin Room with 2 Single Beds", "2 single beds").kind is not none
+}
+
 test "a room with no bed description is unclear, whatever its name" (name: Text) {
   expect Room(name, "").kind is none
   _ = Room(name, "1 king")
