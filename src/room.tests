@@ -299,8 +299,8 @@ fn expect_judged(promised: [Bed], actual: [Bed], phrasing: Phrasing, opening: St
     if phrasing is :one_by_one { asked <= given } else { asked == given }
   })
 
-  // A name that says "single" is only trusted of a room for one.
-  is_doubted = promised.has(:single) and actual.size > 1
+  // With no number, "Single Bed" is only trusted of a room for one.
+  is_doubted = phrasing is :one_by_one and promised.has(:single) and actual.size > 1
   room = Room("{opening}{phrase(promised, phrasing)}", phrase(actual, :numbered))
   expect (room.kind is not none) == (is_kept and not is_doubted)
 }
