@@ -84,8 +84,8 @@ fn Bed.title(self) -> Str {
 // Whether a name, given as its plain words, promises other beds than those that were found.
 pub fn are_contradicted(found: [Bed], words: [Text]) -> Bool {
   var promises = List<Promise>()
-  for at, word in words {
-    if not suits(word, found) or miscounts(words, at, found) { return true }
+  for at in 0..words.size {
+    if not suits(words, at, found) or miscounts(words, at, found) { return true }
     promise = promise_at(words, at) else continue
 
     // In "Double Room with King Bed", the first word is the type of room, and not one more bed.
@@ -99,12 +99,14 @@ pub fn are_contradicted(found: [Bed], words: [Text]) -> Bool {
 }
 
 // Whether a word that's a type of room fits the beds. Any other word does.
-fn suits(word: Str, found: [Bed]) -> Bool {
-  match word {
+fn suits(words: [Text], at: Size, found: [Bed]) -> Bool {
+  match words[at] {
     "king" => found.has(:king)
     "queen" => found.has(:queen)
     "double" => found.any(is_for_two)
     "twin" => found.count(bed => bed is :single) >= 2
+    // "2 Single Beds" counts some beds, while "Single" by itself is a room for one.
+    "single" if number_before(words, at) is not none and words.get(at + 1) != "room" => true
     "single" => found is [:single]
     "bunk" => found.has(:bunk)
     else => true

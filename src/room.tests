@@ -116,6 +116,8 @@ test "a name that promises other beds, or more of them, makes a room unclear" {
     ("Deluxe, Full Bed", "1 queen"),
     ("King with Sofa Bed", "1 king"),
     ("Bunk Room", "2 singles"),
+    ("Deluxe, 1 Single Bed", "2 singles"),
+    ("1 x Single Room", "1 king and 1 single"),
     ("Dormitory, 8 bunk beds", "4 bunks"),
   )
   expect Room(name, bed_description).kind is none
