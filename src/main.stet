@@ -44,6 +44,11 @@ fn Options.stay(self) -> Stay {
 }
 
 fn search(atlas_api: web.Client, borealis_api: web.Client, options: Options) -> List<Findings> {
+  // Neither supplier is left out, so neither can be overlooked in the report or the exit code.
+  claim result.size == 2
+  claim last atlas.search returned found and identical(found, result[0])
+  claim last borealis.search returned found and identical(found, result[1])
+
   // The report says what went wrong with a supplier, so each failed call needn't be logged too.
   with Http = client.new_pool(quiet: true) {
     (from_atlas, from_borealis) = tasks.all(
