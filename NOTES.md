@@ -7,11 +7,23 @@
   by name.
 - **What about an offer that can't be priced or read,** such as one in another currency? It can't be
   compared, so it's named in the output with the reason, and is neither a choice nor a cause to drop one.
-- **Do a supplier's offers count if it didn't finish?** Yes, as they last stood, and the output says
-  that it didn't finish. So an offer that it would have withdrawn later can hide another.
+- **Should an unfinished supplier's offers hide the other's?** They do, as they last stood, even after a
+  refusal such as 410, and the output says that it didn't finish. So an offer that it would have
+  withdrawn can hide a good one. The alternative is to let them hide nothing, and list more duplicates.
 - **What if part of a reply can't be read?** The rest counts, the supplier is asked again, and the list
-  is marked as incomplete until a reply is whole. An Atlas entry with no usable number or id, or a reply
-  whose outer fields can't be read, says nothing, so an offer that it meant to withdraw can hide another.
+  is marked as incomplete until a reply is whole. An Atlas entry with no usable number or id says
+  nothing. Nor does a reply that isn't UTF-8, or whose outer fields, such as `done` or `status`, can't
+  be read. So an offer that it meant to withdraw can hide another. The alternative above would end that.
+- **What if Atlas gives two changes to one offer the same number?** The second is taken for a repeat,
+  with no warning, even if it's a withdrawal. The alternative is to compare them, and report a conflict.
+- **How far can a small English vocabulary be trusted?** A hedge, a contradiction or a restriction in
+  other words isn't noticed, so two rooms named "Doble con 2 camas o 1 cama" with "1 king" are alike, and
+  an extra such as "Windowless" counts as a benefit. A blank name matches a plain "Double Room". The
+  alternative is never to compare an offer with unknown or no wording, and list many more duplicates.
+  Some stay already: "Deluxe King, 1 King Bed" is unclear, since it may mean two.
+- **Should the size of an offer be limited?** It isn't, and comparing comes after the deadline. So two
+  offers with 50,000 penalties each keep the traveler waiting half a minute more, against rule 6, while
+  one penalty for each hour of a year takes a second. The alternative is to refuse offers over some size.
 - **Is paying later better?** No. Only the total is compared, however it's split between booking and
   the hotel.
 

@@ -53,8 +53,8 @@ The proofs begin once a reply's JSON and wording have been read, and end before 
 They're about calls that return, so they don't rule out a panic or a hang.
 
 **The choices**
-- An offer is dropped only for a kept one with the same hotel, beds and room features that costs no
-  more, includes no less, and is no costlier to cancel at any moment from now on.
+- An offer is dropped only for a kept one with the same hotel, beds, room features and terms (such as
+  "no window") that costs no more, includes no less, and is no costlier to cancel from now on.
 - No choice is at least as good as another in all those ways. Each hotel code has just one list, with
   no other hotel's offers in it. Hotels and their choices are cheapest first.
 - A room that was found unclear is never dropped, and never causes another to be.
@@ -70,6 +70,7 @@ They're about calls that return, so they don't rule out a panic or a hang.
 - The offers that are compared are all of those that could be priced, and no others.
 - A supplier counts as finished only if its last reply said so and no entry of it was reported as left
   out, with no change missing and no newer list seen. A search exits with 0 only if both finished.
+  That a sound supplier does get to finish is only tested.
 
 ## What's only tested
 
@@ -77,10 +78,11 @@ They're about calls that return, so they don't rule out a panic or a hang.
   for each supplier, in three currencies, and Atlas's in three time zones.
 - What the words for beds and rooms mean. Drawn rooms that differ in one way never match, the same room
   in known words does, and a name that lists beds that the room lacks makes it unclear. The words are
-  drawn from a small English vocabulary, and a contradiction in other words isn't noticed.
+  drawn from a small English vocabulary, and a contradiction or a hedge in other words isn't noticed.
 - Splitting a reply into its changes or rates, with drawn repeats, gaps, stale lists and bad entries.
-- Retries and the deadline, against fake suppliers that hang, fail and repeat themselves.
-- What the words for meals and extras mean, which of two equal offers is shown, what paying more buys,
-  and the printed text.
+- Retries and the deadline, against fake suppliers that hang, fail, repeat themselves, answer slowly or
+  send a reply that takes long to read.
+- What the words for meals, extras and terms mean, which of two equal offers is shown, what paying more
+  buys, and the printed text, including the warning that the list may be incomplete.
 - Size. 200,000 offers at 1,000 hotels take about 5 s of processor time and 400 MB. Time grows with the
   square of one hotel's choices: 2,000 take 0.2 s, and 20,000 take 15 s.
