@@ -230,3 +230,89 @@ test "a bad command line or setting is refused before any call" {
     expect since.outgoing_calls("GET").is_empty() and since.outgoing_calls("POST").is_empty()
   })
 }
+
+// ## Suppliers that follow a script
+
+// Each gives its replies in turn, and then keeps giving the last.
+shared type Scripted { atlas: List<FakeResponse>, borealis: List<FakeResponse> }
+
+Scripted is Peers {
+  fn respond(edit self, request: PeerRequest) -> FakeResponse {
+    if request.route is ["POST", "searches"] { return FakeResponse { body: `{"id": "s1"}` } }
+    edit replies = if request.peer == "atlas" { @atlas } else { @borealis }
+    if replies.size > 1 { replies.remove(0) } else { replies[0] }
+  }
+}
+
+fn run_script(
+  atlas_replies: List<FakeResponse>,
+  borealis_replies: List<FakeResponse>,
+) -> CommandResult {
+  var run = CommandResult {}
+  with Peers = Scripted { atlas: atlas_replies, borealis: borealis_replies } {
+    with_suppliers(() => {
+      run = run_command("Lisbon --check-in 2035-06-10 --check-out 2035-06-13 --deadline 2s")
+    })
+  }
+
+  run
+}
+
+fn news(done: Bool, changes: [Text]) -> FakeResponse {
+  FakeResponse { body: atlas_news(done, changes) }
+}
+
+fn snapshot(status: Str, rates: [Text]) -> FakeResponse {
+  FakeResponse { body: borealis_snapshot(1, status, rates) }
+}
+
+fn gone() -> FakeResponse { FakeResponse { status: 410 } }
+
+// A standard room with a king, no meals and no taxes, which is free to cancel.
+fn plain_offer(number: Int, id: Str, euros: Int) -> Text {
+  terms = """
+    \{"hotel": \{"code": "H1", "name": "Miramar", "time_zone": "Europe/Lisbon"\},
+     "room": "Standard", "beds": "1 king", "board": "RO", "currency": "EUR",
+     "nightly_rates": [{euros}, 0, 0], "taxes": [], "cancellation": []\}
+    """
+  atlas_offered(number, id, terms)
+}
+
+// The same room at Borealis, for 300.00.
+const b1: Text = """
+  \{"rateId": "b1", "roomName": "Standard", "bedding": "1 king", "mealPlan": "Room only",
+   "price": \{"cents": 30000, "currency": "EUR"\}, "fees": [],
+   "cancellation": \{"type": "schedule", "penalties": []\}\}
+  """
+
+fn run_against_b1(atlas_replies: List<FakeResponse>) -> CommandResult {
+  run_script(atlas_replies, [snapshot("complete", [b1])])
+}
+
+// Each choice's supplier and id, in order.
+fn choices(run: CommandResult) -> List<Text> {
+  run.stdout.lines().filter_map(line => line.cut('[').1.map(rest => Text(rest.trim_suffix("]"))))
+}
+
+test "a supplier that breaks doesn't cost the other's offer" {
+  trouble = each(gone(), news(false, [`{"type": "withdrawal", "id": "a1"}`]), FakeResponse {
+    body: `{"done": "yes", "changes": []}`,
+  })
+
+  run = run_against_b1([
+    news(false, [plain_offer(1, "a1", 150), plain_offer(2, "a2", 180)]),
+    trouble,
+  ])
+  expect run.exit_code == 3 and run.stdout.contains("Worth a look: 2 of 3 offers.")
+  expect choices(run) == ["Atlas a1", "Borealis b1"]
+}
+
+test "a supplier that's still searching, or that finished after some trouble, hides the other's offer" {
+  (later, code) = each(
+    (List.filled(1, news(false, [])), 3),
+    (List.filled(1, FakeResponse { status: 500 }) + [news(true, [])], 0),
+  )
+  run = run_against_b1([news(false, [plain_offer(1, "a1", 150)])] + later)
+  expect run.exit_code == code and choices(run) == ["Atlas a1"]
+  expect not run.stdout.contains("Status:")
+}
