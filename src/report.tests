@@ -1,7 +1,7 @@
 import json
 import ./book { Book, Listing }
 import ./borealis_offer
-import ./offer { Hotel }
+import ./offer { Hotel, Supplier }
 import ./polling { Outcome }
 import ./price { Price }
 import ./room { Room }
@@ -191,4 +191,45 @@ test "a drawback never counts in an offer's favor, and a benefit never against i
   }
 
   expect compared(plain + [Text("Late checkout")], plain).contains("1 of 2 offers")
+}
+
+// ## Drawn offers from both suppliers, however their searches ended
+
+// There are few enough values that offers often tie.
+data Draft { total: Few, is_twin: Bool, has_wifi: Bool, penalty: Few }
+type Few = Int where 0 <= it <= 2
+
+fn drawn_findings(supplier: Supplier, drafts: [Draft], outcome: Outcome) -> Findings {
+  var offers = List<Offer>()
+  for at, draft in drafts {
+    offers.push(Offer {
+      ..king("{at}", draft.total),
+      supplier,
+      room: Room("Deluxe", if draft.is_twin { "2 singles" } else { "1 king" }),
+      perks: if draft.has_wifi { [:wifi] } else { [] },
+      policy: policy([(5, draft.penalty)]),
+    })
+  }
+
+  Findings { ..findings(offers, outcome), supplier }
+}
+
+// The ids of one supplier's choices, in order.
+fn shown_from(supplier: Supplier, suppliers: [Findings]) -> List<Text> {
+  write(stay_with([]), suppliers, day(1))
+    .lines()
+    .filter_map(line => line.cut_text("[{supplier.title} ").1.map(id => Text(id.trim_suffix("]"))))
+}
+
+test "whatever a broken supplier had sent, the other's choices are what they'd be without it" (
+  sent: List<Draft>,
+  others: List<Draft>,
+  other_outcome: Outcome,
+) {
+  trouble: Outcome = each(:refused("410"), :out_of_time("change 2 is missing"))
+  (one, another) = each((Supplier.atlas, Supplier.borealis), (:borealis, :atlas))
+  (broken, other) =
+    (drawn_findings(one, sent, trouble), drawn_findings(another, others, other_outcome))
+  both = [broken, other].sorted_by(found => Int(found.supplier))
+  expect shown_from(another, both) == shown_from(another, [other])
 }
