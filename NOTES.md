@@ -7,13 +7,10 @@
   by name.
 - **What about an offer that can't be priced or read,** such as one in another currency? It can't be
   compared, so it's named in the output with the reason, and is neither a choice nor a cause to drop one.
-- **Should an unfinished supplier's offers hide the other's?** They do, as they last stood, even after a
-  refusal such as 410, and the output says that it didn't finish. So an offer that it would have
-  withdrawn can hide a good one. The alternative is to let them hide nothing, and list more duplicates.
 - **What if part of a reply can't be read?** The rest counts, the supplier is asked again, and the list
   is marked as incomplete until a reply is whole. An Atlas entry with no usable number or id says
   nothing. Nor does a reply that isn't UTF-8, or whose outer fields, such as `done` or `status`, can't
-  be read. So an offer that it meant to withdraw can hide another. The alternative above would end that.
+  be read.
 - **What if Atlas gives two changes to one offer the same number?** The second is taken for a repeat,
   with no warning, even if it's a withdrawal. The alternative is to compare them, and report a conflict.
 - **How far can a small English vocabulary be trusted?** A hedge, a contradiction or a restriction in
@@ -30,14 +27,20 @@
 ## What must always hold
 1. I never lose an offer unless I'm shown one for the same room in the same hotel that costs no more,
    includes no less, and is no costlier to cancel at any moment from now on.
-2. I'm never shown an offer when another that I'm shown is at least as good in all those ways.
+2. I'm never shown an offer when another that I'm shown is at least as good in all those ways, unless
+   that other is unconfirmed and is the other supplier's.
 3. The total is all that I'll pay, to the cent, with the children, the taxes and what the hotel collects.
 4. A room whose beds are unclear is never taken to be the same as another.
 5. Once a supplier has replaced or withdrawn an offer, I don't see the old one, and it hides no other.
 6. A slow or broken supplier can't keep me waiting past the deadline or cost me the other's offers,
    and I'm told when the list may be incomplete.
+7. Whatever a broken supplier had sent, I see every offer of the other's that I'd have seen without it.
 
 ## Other rules
+- A supplier's offers are unconfirmed when its status line gives a reason: it failed, or something was
+  going wrong when the deadline passed. They still hide each other, but none of the other supplier's.
+- An unconfirmed choice has the line "Status:   unconfirmed" just after its Cancel line. A choice that's
+  measured against the other supplier's unconfirmed choice for the same room buys "a fallback" first.
 - Two rooms are the same if their beds are, and their names have the same features once abbreviations
   are spelled out. "Standard" isn't assumed. A name with an unknown word has to match word for word,
   apart from a closing "Room" that doesn't follow a number or "Dormitory". The "A" of "Suite A" and the
@@ -53,7 +56,8 @@
 - Wording that may take something away or charge for it, such as "No window" or "Paid parking", is shown
   under "Terms", and such an offer is only compared with one that has the same terms. Wording that only
   denies a known meal or extra, such as "Breakfast not included", is left out unless another promises it.
-- Of offers that are equal in every respect, one is shown: Atlas's before Borealis's, then the first id.
+- Of offers that are equal in every respect, one is shown: one that isn't unconfirmed, then Atlas's
+  before Borealis's, then the first id. If both suppliers are unconfirmed, one of each is shown.
 - A hotel goes by the name that its cheapest choice gives it. Hotels and choices are cheapest first.
 - A choice is measured against the cheapest for the same room, or else the hotel's cheapest. It's
   only called a different room for other beds, or if both names are understood and differ in more than

@@ -119,7 +119,36 @@ test "a withdrawn offer hides no other, even if every reply has an entry that ca
     Peers.add_junk("null")
     run = run_command("{trip} --deadline 5s")
     expect run.exit_code == 3 and run.stdout.contains("may be incomplete")
-    expect run.stdout.cut_text("Worth a look").1 == whole_list.cut_text("Worth a look").1
+
+    // Neither bargain is there. Both suppliers are unconfirmed, so b1 doesn't push out a1.
+    expect run.stdout.cut_text("Worth a look: ").1 == """
+      3 of 3 offers.
+
+      Hotel Miramar (H1)
+        1. EUR 352.00  Deluxe Room  [Borealis b1]
+           Pay:      340.00 at booking, 12.00 at the hotel (Tourist tax)
+           Beds:     1 king
+           Includes: breakfast, wifi
+           Cancel:   free, then 100.00 from 2027-03-27 18:00 UTC
+           Status:   unconfirmed
+        2. EUR 361.80  DLX KNG  [Atlas a1]
+           Pay:      349.80 at booking, 12.00 at the hotel (city tax)
+           Beds:     1 king
+           Includes: breakfast, wifi
+           Cancel:   free, then 100.00 from 2027-03-27 18:00 UTC, then 349.80 from 2027-03-29 17:00 UTC
+           Status:   unconfirmed
+           Buys:     a fallback, for 9.80 more than choice 1
+           Gives up: cheaper cancellation from 2027-03-29 17:00 UTC
+        3. EUR 414.80  DLX KNG  [Atlas a2]
+           Pay:      402.80 at booking, 12.00 at the hotel (city tax)
+           Beds:     1 king
+           Includes: breakfast, dinner, wifi
+           Cancel:   free, then 100.00 from 2027-03-27 18:00 UTC, then 402.80 from 2027-03-29 17:00 UTC
+           Status:   unconfirmed
+           Buys:     a fallback, dinner, for 62.80 more than choice 1
+           Gives up: cheaper cancellation from 2027-03-29 17:00 UTC
+
+      """
   })
 }
 
@@ -304,7 +333,19 @@ test "a supplier that breaks doesn't cost the other's offer" {
     trouble,
   ])
   expect run.exit_code == 3 and run.stdout.contains("Worth a look: 2 of 3 offers.")
-  expect choices(run) == ["Atlas a1", "Borealis b1"]
+  expect run.stdout.cut_text("(H1)\n").1 == """
+      1. EUR 150.00  Standard  [Atlas a1]
+         Pay:      150.00 at booking
+         Beds:     1 king
+         Cancel:   free at any time
+         Status:   unconfirmed
+      2. EUR 300.00  Standard  [Borealis b1]
+         Pay:      300.00 at booking
+         Beds:     1 king
+         Cancel:   free at any time
+         Buys:     a fallback, for 150.00 more than choice 1
+
+    """
 }
 
 test "a supplier that's still searching, or that finished after some trouble, hides the other's offer" {
@@ -315,4 +356,22 @@ test "a supplier that's still searching, or that finished after some trouble, hi
   run = run_against_b1([news(false, [plain_offer(1, "a1", 150)])] + later)
   expect run.exit_code == code and choices(run) == ["Atlas a1"]
   expect not run.stdout.contains("Status:")
+}
+
+test "a fallback comes first among what a choice buys" {
+  a1 = plain_offer(1, "a1", 330).replace(`"RO"`, `"BB"`)
+  run = run_script([news(true, [a1])], [snapshot("searching", [b1]), snapshot("expired", [b1])])
+  expect run.exit_code == 3 and choices(run) == ["Borealis b1", "Atlas a1"]
+  expect run.stdout.count("Status:") == 1 and run.stdout.contains("Status:   unconfirmed\n  2. ")
+  expect run.stdout.contains("Buys:     a fallback, breakfast, for 30.00 more than choice 1")
+}
+
+test "an unconfirmed offer loses a tie, unless the other is unconfirmed too" {
+  atlas_replies = [news(false, [plain_offer(1, "a1", 300)]), gone()]
+  expect choices(run_against_b1(atlas_replies)) == ["Borealis b1"]
+
+  run = run_script(atlas_replies, [snapshot("searching", [b1]), gone()])
+  expect choices(run) == ["Atlas a1", "Borealis b1"]
+  expect run.stdout.count("Status:   unconfirmed") == 2
+  expect run.stdout.contains("Buys:     a fallback, for the same price as choice 1")
 }

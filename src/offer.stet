@@ -26,7 +26,7 @@ pub data Offer {
 }
 
 // Whether this offer is at least as good as `other` in every respect.
-pub fn Offer.covers(self, other: Offer, now: Moment) -> Bool {
+fn Offer.covers(self, other: Offer, now: Moment) -> Bool {
   claim result == is_as_good(self, other, now)
 
   @price.total <= other.price.total
@@ -35,6 +35,20 @@ pub fn Offer.covers(self, other: Offer, now: Moment) -> Bool {
     and other.perks.all(perk => @perks.has(perk))
     and @caveats == other.caveats
     and @policy.is_never_costlier(other.policy, now)
+}
+
+// Whether this offer makes `other` needless. A supplier in `unconfirmed` may no longer have its
+// offers, so they can only stand in for each other.
+pub fn Offer.hides(self, other: Offer, unconfirmed: [Supplier], now: Moment) -> Bool {
+  claim result == can_stand_in(self, other, unconfirmed, now)
+
+  @covers(other, now) and (@supplier == other.supplier or not unconfirmed.has(@supplier))
+}
+
+// The spec's rule with its one exception, for claims.
+pub spec fn can_stand_in(offer: Offer, other: Offer, unconfirmed: [Supplier], now: Moment) -> Bool {
+  is_as_good(offer, other, now)
+    and not (unconfirmed.has(offer.supplier) and offer.supplier != other.supplier)
 }
 
 // The spec's rule, for claims.

@@ -15,6 +15,15 @@ pub data Findings { supplier: Supplier, book: Book, outcome: Outcome }
 // `out_of_time` has what was going wrong when the deadline passed, if anything was.
 pub type Outcome = finished | out_of_time(Text?) | refused(Text)
 
+// A supplier that failed, or that was in trouble at the deadline, may have had withdrawals that
+// never got through.
+pub fn Outcome.leaves_offers_unconfirmed(self) -> Bool {
+  match self {
+    :finished | :out_of_time(none) => false
+    :out_of_time(some(_)) | :refused(_) => true
+  }
+}
+
 pub type Progress = searching | finished
 
 // A `passing` trouble is worth another try, after the wait that the supplier asked for.

@@ -4,7 +4,7 @@ import time
 import zone
 import ./beds
 import ./money { Currency }
-import ./offer { Offer }
+import ./offer { Offer, Supplier }
 import ./polling { Findings }
 import ./shortlist
 import ./stay { Stay }
@@ -12,12 +12,13 @@ import ./tradeoff { Advantage, Period, Tradeoff }
 
 pub fn write(stay: Stay, suppliers: [Findings], now: Moment) -> Text {
   // What's compared is all that the suppliers now offer, and nothing that they used to.
-  claim before shortlist.by_hotel(compared, moment) {
-    moment == now and are_current(compared, suppliers)
+  claim before shortlist.by_hotel(compared, doubted, moment) {
+    moment == now and are_current(compared, suppliers) and are_unconfirmed(doubted, suppliers)
   }
 
   offers = current_offers(suppliers)
-  hotels = shortlist.by_hotel(offers, now)
+  unconfirmed = unconfirmed_suppliers(suppliers)
+  hotels = shortlist.by_hotel(offers, unconfirmed, now)
 
   var lines: List<Text> = [heading(stay)]
   lines.append(suppliers.map(status))
@@ -27,7 +28,9 @@ pub fn write(stay: Stay, suppliers: [Findings], now: Moment) -> Text {
 
   shown = hotels.sum(choices => choices.size).with_commas()
   lines.push("Worth a look: {shown} of {offers.size.with_noun("offer", "offers")}.")
-  for choices in hotels { lines.append(hotel_lines(choices, stay.currency, now)) }
+  for choices in hotels {
+    lines.append(hotel_lines(choices, unconfirmed, stay.currency, now))
+  }
 
   unusable = suppliers.flat_map(unusable_lines)
   if not unusable.is_empty() { lines.append(["", "Couldn't be compared"] + unusable) }
@@ -55,6 +58,25 @@ spec fn are_current(offers: [Offer], suppliers: [Findings]) -> Bool {
     }
 }
 
+fn unconfirmed_suppliers(suppliers: [Findings]) -> List<Supplier> {
+  claim are_unconfirmed(result, suppliers)
+
+  suppliers.filter_map(findings => if findings.outcome.leaves_offers_unconfirmed() {
+    some(findings.supplier)
+  } else {
+    none
+  })
+}
+
+// They're just the suppliers whose status line gives a reason.
+spec fn are_unconfirmed(doubted: [Supplier], suppliers: [Findings]) -> Bool {
+  every supplier: Supplier {
+    doubted.has(supplier) == any findings in suppliers {
+      findings.supplier == supplier and findings.outcome is :refused(_) | :out_of_time(some(_))
+    }
+  }
+}
+
 fn heading(stay: Stay) -> Text {
   var party = Int(stay.adults).with_noun("adult", "adults")
   if not stay.child_ages.is_empty() {
@@ -79,7 +101,12 @@ fn unusable_lines(findings: Findings) -> List<Text> {
   findings.book.unusable().map(((id, reason)) => "  {findings.supplier.title} {id}: {reason}")
 }
 
-fn hotel_lines(choices: [Offer], currency: Currency, now: Moment) -> List<Text> {
+fn hotel_lines(
+  choices: [Offer],
+  unconfirmed: [Supplier],
+  currency: Currency,
+  now: Moment,
+) -> List<Text> {
   hotel = choices[0].hotel
   var lines: List<Text> = ["", "{hotel.name} ({hotel.code})"]
   for at, choice in choices {
@@ -98,7 +125,8 @@ fn hotel_lines(choices: [Offer], currency: Currency, now: Moment) -> List<Text> 
     }
 
     lines.push(detail("Cancel", penalties(choice, currency, now)))
-    if tradeoff.of(choice, choices[..at], now) is some(found) {
+    if unconfirmed.has(choice.supplier) { lines.push(detail("Status", "unconfirmed")) }
+    if tradeoff.of(choice, choices[..at], unconfirmed, now) is some(found) {
       lines.append(tradeoff_lines(found, currency))
     }
   }
@@ -149,6 +177,7 @@ fn tradeoff_lines(found: Tradeoff, currency: Currency) -> List<Text> {
 
 fn advantage(found: Advantage) -> Text {
   match found {
+    :fallback => "a fallback"
     :other_room => "a different room"
     :maybe_other_room => "a room that may differ"
     :other_caveats => "terms that may differ"

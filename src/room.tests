@@ -237,7 +237,7 @@ test "a room that's described in known words is the same, however it's worded" (
 
 fn is_sold_as_different(room: Room, rival: Room) -> Bool {
   (dear, cheap) = (Offer { ..king("b", 120), room }, Offer { ..king("a", 100), room: rival })
-  tradeoff.of(dear, [cheap], day(0))?.gains == [:other_room]
+  tradeoff.of(dear, [cheap], [], day(0))?.gains == [:other_room]
 }
 
 test "a room is sold as different just when it's known to be" (

@@ -1,26 +1,26 @@
 // Picks the offers that are worth showing.
 import ./cancellation
-import ./offer { Offer, is_as_good }
+import ./offer { Offer, Supplier, can_stand_in }
 
 // Returns a list of choices for each hotel. The cheapest choice comes first, as does its hotel.
-pub fn by_hotel(offers: [Offer], now: Moment) -> List<List<Offer>> {
+pub fn by_hotel(offers: [Offer], unconfirmed: [Supplier], now: Moment) -> List<List<Offer>> {
   claim every offer in offers {
-    any choices in result { is_answered(offer, choices, now) }
+    any choices in result { is_answered(offer, choices, unconfirmed, now) }
   }
 
   claim every choices in result {
-    has_no_needless(choices, now) and every choice in choices { offers.has(choice) }
+    has_no_needless(choices, unconfirmed, now) and every choice in choices { offers.has(choice) }
   }
 
   // A hotel has just one list, and that has no other hotel's offers.
   claim every choices in result { is_one_hotel(choices) }
   claim has_no_hotel_twice(result)
 
-  // So wherever two choices are in the output, neither is as good as the other.
+  // So wherever two choices are in the output, neither can stand in for the other.
   claim every i, choices in result {
     every j, others in result {
       i == j or every choice in choices {
-        every other in others { not is_as_good(choice, other, now) }
+        every other in others { not can_stand_in(choice, other, unconfirmed, now) }
       }
     }
   }
@@ -33,7 +33,8 @@ pub fn by_hotel(offers: [Offer], now: Moment) -> List<List<Offer>> {
   var hotels = List<List<Offer>>()
   for _, at_hotel in groups {
     invariant every offer in offers {
-      _rest.has(offer.hotel.code) or any choices in hotels { is_answered(offer, choices, now) }
+      _rest.has(offer.hotel.code)
+        or any choices in hotels { is_answered(offer, choices, unconfirmed, now) }
     }
 
     invariant every choices in hotels {
@@ -42,22 +43,22 @@ pub fn by_hotel(offers: [Offer], now: Moment) -> List<List<Offer>> {
 
     invariant has_no_hotel_twice(hotels)
 
-    hotels.push(worthwhile(at_hotel.sorted_by(offer => offer.price.total), now))
+    hotels.push(worthwhile(at_hotel.sorted_by(offer => offer.price.total), unconfirmed, now))
   }
 
   hotels.sorted_by(choices => (choices[0].price.total, choices[0].hotel.code[..]))
 }
 
-// Of offers that are equal in every respect, the first is kept.
-pub fn worthwhile(offers: [Offer], now: Moment) -> List<Offer> {
+// Of offers that would hide each other, the first is kept.
+pub fn worthwhile(offers: [Offer], unconfirmed: [Supplier], now: Moment) -> List<Offer> {
   // Nothing is made up.
   claim every choice in result { offers.has(choice) }
 
-  // An offer is dropped only for one that's at least as good, and that is itself kept.
-  claim every offer in offers { is_answered(offer, result, now) }
+  // An offer is dropped only for one that can stand in for it, and that is itself kept.
+  claim every offer in offers { is_answered(offer, result, unconfirmed, now) }
 
   // Nothing needless is kept.
-  claim has_no_needless(result, now)
+  claim has_no_needless(result, unconfirmed, now)
 
   // The traveler never loses a room whose beds are unclear.
   claim every offer in offers {
@@ -69,24 +70,31 @@ pub fn worthwhile(offers: [Offer], now: Moment) -> List<Offer> {
 
   var kept = List<Offer>()
   for at, offer in offers {
-    // When a choice is pushed out, the offer that covers it also covers all that it covered.
-    invariant every earlier in offers[..at] { is_answered(earlier, kept, now) }
+    // When a choice is pushed out, the offer that hides it also hides all that it hid.
+    invariant every earlier in offers[..at] { is_answered(earlier, kept, unconfirmed, now) }
+    invariant if is_cheapest_first(offers) {
+      is_cheapest_first(kept) and every choice in kept {
+        every later in offers[at..] { choice.price.total <= later.price.total }
+      }
+    }
 
-    if kept.any(choice => choice.covers(offer, now)) { continue }
-    kept.retain(choice => not offer.covers(choice, now))
+    if kept.any(choice => choice.hides(offer, unconfirmed, now)) { continue }
+    kept.retain(choice => not offer.hides(choice, unconfirmed, now))
     kept.push(offer)
   }
 
   kept
 }
 
-spec fn is_answered(offer: Offer, choices: [Offer], now: Moment) -> Bool {
-  choices.has(offer) or any choice in choices { is_as_good(choice, offer, now) }
+spec fn is_answered(offer: Offer, choices: [Offer], unconfirmed: [Supplier], now: Moment) -> Bool {
+  choices.has(offer) or any choice in choices { can_stand_in(choice, offer, unconfirmed, now) }
 }
 
-spec fn has_no_needless(choices: [Offer], now: Moment) -> Bool {
+spec fn has_no_needless(choices: [Offer], unconfirmed: [Supplier], now: Moment) -> Bool {
   every i in 0..choices.size {
-    every j in 0..choices.size { i == j or not is_as_good(choices[i], choices[j], now) }
+    every j in 0..choices.size {
+      i == j or not can_stand_in(choices[i], choices[j], unconfirmed, now)
+    }
   }
 }
 
@@ -109,12 +117,19 @@ spec fn is_cheapest_first(offers: [Offer]) -> Bool {
 }
 
 // The harm that dropping offers must never do. Whenever a traveler's plans change, and whether they
-// then cancel or go, some choice would have served them as well as any offer did.
-pub proof fn nobody_pays_for_the_dropping(offers: [Offer], now: Moment, later: Moment) {
+// then cancel or go, some choice would have served them as well as any offer did. That holds even
+// if all that an unconfirmed supplier offered is gone.
+pub proof fn nobody_pays_for_the_dropping(
+  offers: [Offer],
+  unconfirmed: [Supplier],
+  now: Moment,
+  later: Moment,
+) {
   require now <= later
   claim every offer in offers {
-    any choice in worthwhile(offers, now) {
+    any choice in worthwhile(offers, unconfirmed, now) {
       choice.hotel.code == offer.hotel.code
+        and (unconfirmed.has(offer.supplier) or not unconfirmed.has(choice.supplier))
         and choice.price.total <= offer.price.total
         and cancellation.penalty(choice.policy, later) <= cancellation.penalty(offer.policy, later)
         and (not offer.perks.has(:breakfast) or choice.perks.has(:breakfast))

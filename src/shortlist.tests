@@ -3,7 +3,9 @@ import ./perks { Perk }
 import ./room { Room }
 import ./samples { day, king, policy }
 
-fn kept(offers: [Offer]) -> List<Text> { worthwhile(offers, day(0)).map(offer => offer.id) }
+fn kept(offers: [Offer], unconfirmed: [Supplier] = []) -> List<Text> {
+  worthwhile(offers, unconfirmed, day(0)).map(offer => offer.id)
+}
 
 test "the same room at a higher price is dropped, whichever came first" {
   expect kept([king("cheap", 100), king("dear", 101)]) == ["cheap"]
@@ -43,7 +45,7 @@ test "choices are grouped by the hotel's code, with the cheapest first" {
     Offer { ..king("c", 200), hotel: Hotel { code: "H1", name: "Hotel Miramar" } },
     Offer { ..king("d", 250), hotel: other },
   ]
-  ids = by_hotel(offers, day(0)).map(choices => choices.map(offer => offer.id).join(" "))
+  ids = by_hotel(offers, [], day(0)).map(choices => choices.map(offer => offer.id).join(" "))
   expect ids == ["b", "c a"]
 }
 
@@ -52,7 +54,14 @@ test "choices are grouped by the hotel's code, with the cheapest first" {
 type Few = Int where 0 <= it <= 2
 
 // `penalties` has one for each of days 0, 1 and 2.
-data Sketch { beds: Few, total: Few, has_breakfast: Bool, has_wifi: Bool, penalties: [Few; 3] }
+data Sketch {
+  supplier: Supplier,
+  beds: Few,
+  total: Few,
+  has_breakfast: Bool,
+  has_wifi: Bool,
+  penalties: [Few; 3],
+}
 
 const unclear_beds = 2
 
@@ -65,12 +74,18 @@ fn Sketch.is_as_good_as(self, other: Sketch) -> Bool {
     and [0, 1, 2].all(number => @penalties[number] <= other.penalties[number])
 }
 
+fn Sketch.hides(self, other: Sketch, unconfirmed: [Supplier]) -> Bool {
+  if unconfirmed.has(@supplier) and @supplier != other.supplier { return false }
+  @is_as_good_as(other)
+}
+
 fn Sketch.offer(self, id: Str) -> Offer {
   var perks = List<Perk>()
   if @has_breakfast { perks.push(:breakfast) }
   if @has_wifi { perks.push(:wifi) }
   Offer {
     ..king(id, @total),
+    supplier: @supplier,
     room: Room("Deluxe", ["king", "2 singles", "king or twin"][@beds]),
     perks,
     policy: policy([(2, @penalties[2]), (0, @penalties[0]), (1, @penalties[1])]),
@@ -78,12 +93,13 @@ fn Sketch.offer(self, id: Str) -> Offer {
 }
 
 test "the shortlist matches a model that compares every pair" (sketches: List<Sketch>) {
+  unconfirmed: List<Supplier> = each([], [:atlas], [:borealis], [:atlas, :borealis])
   var offers = List<Offer>(), expected = List<Text>()
   for i, sketch in sketches {
     offers.push(sketch.offer("{i}"))
     var is_beaten = false
     for j, rival in sketches {
-      if rival.is_as_good_as(sketch) and (j < i or not sketch.is_as_good_as(rival)) {
+      if rival.hides(sketch, unconfirmed) and (j < i or not sketch.hides(rival, unconfirmed)) {
         is_beaten = true
       }
     }
@@ -91,5 +107,5 @@ test "the shortlist matches a model that compares every pair" (sketches: List<Sk
     if not is_beaten { expected.push("{i}") }
   }
 
-  expect kept(offers) == expected
+  expect kept(offers, unconfirmed) == expected
 }

@@ -1,12 +1,13 @@
 // Works out what a dearer choice buys, and what it gives up.
 import ./cancellation { Policy }
-import ./offer { Offer }
+import ./offer { Offer, Supplier }
 import ./perks { Perk }
 
 // `base` is the position of the cheaper choice that it's measured against.
 pub data Tradeoff { base: Size, extra_cost: Int, gains: List<Advantage>, losses: List<Advantage> }
 
 pub type Advantage =
+  | fallback
   | other_room
   | maybe_other_room
   | other_caveats
@@ -18,7 +19,7 @@ pub data Period { from: Moment?, until: Moment? }
 
 // A choice is measured against the cheapest one for the same room, or if it's that one itself,
 // against the cheapest in the hotel. `cheaper` has the hotel's choices before it, cheapest first.
-pub fn of(choice: Offer, cheaper: [Offer], now: Moment) -> Tradeoff? {
+pub fn of(choice: Offer, cheaper: [Offer], unconfirmed: [Supplier], now: Moment) -> Tradeoff? {
   if cheaper.is_empty() { return none }
   base = cheaper.find_where(each => each.room.is_same_as(choice.room)) else 0
   rival = cheaper[base]
@@ -26,11 +27,18 @@ pub fn of(choice: Offer, cheaper: [Offer], now: Moment) -> Tradeoff? {
   Tradeoff {
     base,
     extra_cost: choice.price.total - rival.price.total,
-    gains: room_change(choice, rival)
+    gains: fallback(choice, rival, unconfirmed)
+      + room_change(choice, rival)
       + caveat_change(choice, rival)
       + advantages(choice, rival, now),
     losses: advantages(rival, choice, now),
   }
+}
+
+// If the rival turns out to be gone, the same room can still be had from the other supplier.
+fn fallback(choice: Offer, rival: Offer, unconfirmed: [Supplier]) -> List<Advantage> {
+  is_backup = choice.supplier != rival.supplier and choice.room.is_same_as(rival.room)
+  if is_backup and unconfirmed.has(rival.supplier) { [:fallback] } else { [] }
 }
 
 fn room_change(choice: Offer, rival: Offer) -> List<Advantage> {

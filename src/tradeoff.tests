@@ -4,7 +4,7 @@ import ./samples { day, king, policy }
 import ./shortlist
 
 test "the cheapest choice has nothing to be measured against" {
-  expect of(king("a", 100), [], day(0)) is none
+  expect of(king("a", 100), [], [], day(0)) is none
 }
 
 test "a choice is measured against the cheapest for the same room" {
@@ -12,7 +12,7 @@ test "a choice is measured against the cheapest for the same room" {
   plain = Offer { ..king("plain", 100), perks: [:wifi], policy: policy([(0, 100)]) }
   flexible = Offer { ..king("flexible", 130), perks: [:breakfast], policy: policy([(9, 130)]) }
 
-  expect of(flexible, [twin, plain], day(1)) == Tradeoff {
+  expect of(flexible, [twin, plain], [], day(1)) == Tradeoff {
     base: 1,
     extra_cost: 30,
     gains: [:perk(:breakfast), :cheaper_to_cancel(Period { from: none, until: day(9) })],
@@ -23,9 +23,9 @@ test "a choice is measured against the cheapest for the same room" {
 test "the first choice of its room is measured against the hotel's cheapest" {
   twin = Offer { ..king("twin", 120), room: Room("Deluxe", "2 singles") }
   unclear = Offer { ..king("unclear", 120), room: Room("Deluxe", "") }
-  expect of(twin, [king("a", 100)], day(0))
+  expect of(twin, [king("a", 100)], [], day(0))
     == Tradeoff { base: 0, extra_cost: 20, gains: [:other_room], losses: [] }
-  expect of(unclear, [king("a", 100)], day(0))?.gains == [:maybe_other_room]
+  expect of(unclear, [king("a", 100)], [], day(0))?.gains == [:maybe_other_room]
 }
 
 test "a room that only failed to match isn't sold as a different one" {
@@ -33,7 +33,19 @@ test "a room that only failed to match isn't sold as a different one" {
     each(("Deluxe King", "Deluxe Room with 1 King Bed"), ("Double Room", "Standard Double Room"))
   cheap = Offer { ..king("cheap", 100), room: Room(name, "1 king") }
   dear = Offer { ..king("dear", 120), room: Room(other, "1 king") }
-  expect of(dear, [cheap], day(0))?.gains == [:maybe_other_room]
+  expect of(dear, [cheap], [], day(0))?.gains == [:maybe_other_room]
+}
+
+test "only the same room from another supplier is a fallback for an unconfirmed choice" {
+  (cheap, dear) = (king("a", 100), Offer { ..king("b", 120), supplier: :borealis })
+  expect of(dear, [cheap], [:atlas], day(0))?.gains == [:fallback]
+
+  twin = Offer { ..dear, room: Room("Deluxe", "2 singles") }
+  expect of(twin, [cheap], [:atlas], day(0))?.gains == [:other_room]
+
+  (supplier, unconfirmed) = each((Supplier.atlas, Supplier.atlas), (:borealis, :borealis))
+  with_wifi = Offer { ..dear, supplier, perks: [:wifi] }
+  expect of(with_wifi, [cheap], [unconfirmed], day(0))?.gains == [:perk(:wifi)]
 }
 
 type Small = Int where 0 <= it <= 5
@@ -57,17 +69,19 @@ test "the periods are just the days when canceling is cheaper" (
 }
 
 test "paying more for a listed choice always buys something" (
-  drafts: List<(Small, Bool, List<(Small, Small)>)>,
+  drafts: List<(Supplier, Small, Bool, List<(Small, Small)>)>,
+  unconfirmed: List<Supplier>,
 ) {
-  offers = drafts.map(((total, has_wifi, steps)) => Offer {
+  offers = drafts.map(((supplier, total, has_wifi, steps)) => Offer {
     ..king("a", total),
+    supplier,
     perks: if has_wifi { [:wifi] } else { [] },
     policy: small_policy(steps),
   })
 
-  for choices in shortlist.by_hotel(offers, day(1)) {
+  for choices in shortlist.by_hotel(offers, unconfirmed, day(1)) {
     for at in 1..choices.size {
-      expect of(choices[at], choices[..at], day(1)) is some(tradeoff)
+      expect of(choices[at], choices[..at], unconfirmed, day(1)) is some(tradeoff)
         and tradeoff.extra_cost >= 0
         and not tradeoff.gains.is_empty()
     }
