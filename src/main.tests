@@ -375,3 +375,20 @@ test "an unconfirmed offer loses a tie, unless the other is unconfirmed too" {
   expect run.stdout.count("Status:   unconfirmed") == 2
   expect run.stdout.contains("Buys:     a fallback, for the same price as choice 1")
 }
+
+fn run_with_beds(atlas_beds: Str, borealis_beds: Str) -> CommandResult {
+  a1 = plain_offer(1, "a1", 270).replace("1 king", atlas_beds)
+  run_script([news(true, [a1])], [snapshot("complete", [b1.replace("1 king", borealis_beds)])])
+}
+
+test "beds that may be a choice don't hide a room that has them all" {
+  (vague, certain) =
+    each(("King, Queen", "1 king and 1 queen"), ("King, 2 Twin", "1 king and 2 twin"))
+  run = run_with_beds(vague, certain)
+  expect choices(run) == ["Atlas a1", "Borealis b1"]
+  expect run.stdout.contains("\"{vague}\" (unclear, so this room wasn't compared)")
+}
+
+test "beds with a comma are clear if each has a number" {
+  expect choices(run_with_beds("1 king bed, a sofa bed", "King and 1 sofa bed")) == ["Atlas a1"]
+}
