@@ -37,3 +37,38 @@ test "a choice, a hedge, a missing number or an unknown word is unclear" {
 test "any text can be read, and what's understood reads back the same" (description: Text) {
   if read(description) is some(beds) { expect read(describe(beds)) == beds }
 }
+
+// One bed in a description. `joint` comes before it, unless it's the first.
+data Mention { bed: Bed, number: Number, joint: Joint }
+type Mentions = List<Mention> where 1 <= it.size <= 4
+
+table Number | word: Str {
+  unstated   | ""
+  digit      | "1 "
+  article    | "a "
+  spelled    | "One "
+}
+
+table Joint   | mark: Str {
+  comma       | ", "
+  tight_comma | ","
+  word        | " and "
+  plus        | " + "
+  ampersand   | " & "
+}
+
+test "listed beds are all there, unless there's a comma and one of them has no number" (
+  mentions: Mentions,
+) {
+  var description = ""
+  for at, mention in mentions {
+    if at > 0 { description.add(mention.joint.mark) }
+    description.add("{mention.number.word}{mention.bed.name} bed")
+  }
+
+  if description.contains(",") and mentions.any(mention => mention.number is :unstated) {
+    expect read(description) is none
+  } else {
+    expect read(description) == mentions.map(mention => mention.bed).sorted_by(bed => Int(bed))
+  }
+}
