@@ -46,9 +46,11 @@
   apart from a closing "Room" that doesn't follow a number or "Dormitory". The "A" of "Suite A" and the
   "Bed" of "Standard Bed" or "Single Bed" are unknown words. A name that describes a part of the room,
   as in "with Accessible Terrace" or "with Family Room", has to match word for word too.
-- Beds are unclear if they're missing, offer a choice, lack a number, or have an unknown word or a sofa
-  that isn't called a bed. A room is unclear too if its name contradicts its beds or hedges, as "Double
-  or Twin", "Run of House" and "bed type not guaranteed" do.
+- Beds are unclear if they're missing, offer a choice, or have an unknown word or a sofa that isn't
+  called a bed. "King" is one king, but a plural or "Twin" needs a number. If the description has a
+  comma, every bed that it lists needs one, and "a" and "one" count.
+- A room is unclear too if its name contradicts its beds or hedges, as "Double or Twin", "Run of House"
+  and "bed type not guaranteed" do.
 - Each bed that a name mentions needs a bed of its own, so "Double Double" needs two, and a number has to
   be exact. A first one before "Room", "Suite" or "with" is only the type of room. "Double" by itself is
   met by a king or a queen, but "Double Bed" isn't. "Single" with no number needs just one single bed.

@@ -13,9 +13,12 @@ pub fn read(description: Str) -> List<Bed>? {
     .replace("&", " and ")
     .replace("-", " ")
 
+  // A comma may separate choices, as in "King, Queen", unless each kind of bed is counted.
+  needs_numbers = description.contains(",")
+
   var beds = List<Bed>()
   for group in unicode.words(text).split_where(word => word == "and") {
-    (count, bed) = try read_group(group)
+    (count, bed) = try read_group(group, needs_numbers)
     beds.grow_by(count, bed)
   }
 
@@ -24,8 +27,10 @@ pub fn read(description: Str) -> List<Bed>? {
 }
 
 // Reads the beds of one kind, as in "2 x single beds" or "king size".
-fn read_group(words: [Str]) -> (Size, Bed)? {
+fn read_group(words: [Str], needs_number: Bool) -> (Size, Bed)? {
   count = count_named(try words.first())
+  if count is none and needs_number { return none }
+
   var rest = if count is none { words } else { words[1..] }
   if count is not none and rest.first() == "x" { rest = rest[1..] }
 

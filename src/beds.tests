@@ -3,8 +3,14 @@ fn reading(description: Str) -> Text { describe(read(description) else return "u
 test "the same beds read the same, however they're worded" {
   expect reading(each("1 king bed", "King", "one King-size bed", "1x KNG", " a king ")) == "1 king"
   expect reading(each("2 twin beds", "Two singles", "2 x SGL", "1 single + 1 single")) == "2 single"
-  expect reading(each("1 double bed and a sofa bed", "Sofabed, DBL", "1 full & 1 sofa-bed"))
-    == "1 double + 1 sofa bed"
+  expect reading(
+    each(
+      "1 double bed and a sofa bed",
+      "Sofabed + DBL",
+      "1 sofabed, one DBL",
+      "1 full & 1 sofa-bed",
+    )
+  ) == "1 double + 1 sofa bed"
 }
 
 test "a king, a queen and a double are different beds" {
@@ -17,6 +23,7 @@ test "a choice, a hedge, a missing number or an unknown word is unclear" {
     " , ",
     "1 king or 2 singles",
     "king/twin",
+    "Sofabed, DBL",
     "1 king on request",
     "1 king bed (subject to availability)",
     "twin",

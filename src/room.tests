@@ -184,7 +184,7 @@ const bed_choices: List<Text> = [
   "1 double|a full-size bed",
   "1 single|SGL",
   "2 singles|2 x twin beds",
-  "1 king and a sofa bed|Sofabed, KNG",
+  "1 king and a sofa bed|Sofabed & KNG|a sofabed, 1 KNG",
 ]
 
 // There's one for each part of the name, and the last is for the beds. Each wraps around.
