@@ -392,3 +392,12 @@ test "beds that may be a choice don't hide a room that has them all" {
 test "beds with a comma are clear if each has a number" {
   expect choices(run_with_beds("1 king bed, a sofa bed", "King and 1 sofa bed")) == ["Atlas a1"]
 }
+
+test "a room with no name hides no other" {
+  a1 = plain_offer(1, "a1", 270).replace("Standard", " ").replace("king", "double")
+  rate = b1.replace("Standard", "Double Room").replace("king", "double")
+  run = run_script([news(true, [a1])], [snapshot("complete", [rate])])
+  expect choices(run) == ["Atlas a1", "Borealis b1"]
+  expect run.stdout.contains("1. EUR 270.00  (no name)  [Atlas a1]")
+  expect run.stdout.contains("Buys:     a room that may differ, for 30.00 more than choice 1")
+}
