@@ -11,6 +11,7 @@ pub data Kind { beds: List<Bed>, features: List<Text> }
 
 pub fn Room.new(name: Str, bed_description: Str) -> Room {
   claim if beds.read(bed_description) is none { result.kind is none }
+  claim if name.is_blank() { result.kind is none }
   claim if result.kind is some(kind) { beds.read(bed_description) == kind.beds }
 
   Room { name, bed_description, kind: kind_of(name, bed_description) }

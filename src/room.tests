@@ -146,6 +146,27 @@ test "a room with no bed description is unclear, whatever its name" (name: Text)
   _ = Room(name, "1 king")
 }
 
+test "a name of nothing but spaces and separators makes a room unclear, whatever its beds" (
+  marks: List<u8>,
+  actual: Beds,
+) {
+  empty: [Str] = [
+    " ",
+    "\t",
+    "\n",
+    "\u{a0}",
+    "\u{3000}",
+    "\u{200b}",
+    "\u{feff}",
+    "-",
+    ".",
+    ",",
+    "()",
+  ]
+  name = marks.map(mark => empty[mark % empty.size]).join("")
+  expect Room(name, phrase(actual, :numbered)).kind is none
+}
+
 // ## Drawn rooms, whose meaning is known before they're put into words
 
 // Each part of a name has one of these meanings. A "|" separates the ways to word the same one, and
