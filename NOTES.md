@@ -15,7 +15,7 @@
   with no warning, even if it's a withdrawal. The alternative is to compare them, and report a conflict.
 - **How far can a small English vocabulary be trusted?** A hedge, a contradiction or a restriction in
   other words isn't noticed, so two rooms named "Doble con 2 camas o 1 cama" with "1 king" are alike, and
-  an extra such as "Windowless" counts as a benefit. A blank name matches a plain "Double Room". The
+  an extra such as "Windowless" counts as a benefit. The
   alternative is never to compare an offer with unknown or no wording, and list many more duplicates.
   Some stay already: "Deluxe King, 1 King Bed" is unclear, since it may mean two.
 - **Should the size of an offer be limited?** It isn't, and comparing comes after the deadline. So two
@@ -30,7 +30,7 @@
 2. I'm never shown an offer when another that I'm shown is at least as good in all those ways, unless
    that other is unconfirmed and is the other supplier's.
 3. The total is all that I'll pay, to the cent, with the children, the taxes and what the hotel collects.
-4. A room whose beds are unclear is never taken to be the same as another.
+4. A room whose beds or name are unclear is never taken to be the same as another.
 5. Once a supplier has replaced or withdrawn an offer, I don't see the old one, and it hides no other.
 6. A slow or broken supplier can't keep me waiting past the deadline or cost me the other's offers,
    and I'm told when the list may be incomplete.
@@ -50,7 +50,8 @@
   called a bed. "King" is one king, but a plural or "Twin" needs a number. If the description has a
   comma, every bed that it lists needs one, and "a" and "one" count.
 - A room is unclear too if its name contradicts its beds or hedges, as "Double or Twin", "Run of House"
-  and "bed type not guaranteed" do.
+  and "bed type not guaranteed" do. So is one whose name is blank, which is printed as "(no name)", or
+  has only separators, such as "-".
 - Each bed that a name mentions needs a bed of its own, so "Double Double" needs two, and a number has to
   be exact. A first one before "Room", "Suite" or "with" is only the type of room. "Double" by itself is
   met by a king or a queen, but "Double Bed" isn't. "Single" with no number needs just one single bed.

@@ -111,9 +111,8 @@ fn hotel_lines(
   var lines: List<Text> = ["", "{hotel.name} ({hotel.code})"]
   for at, choice in choices {
     total = money.format(choice.price.total, currency)
-    lines.push(
-      "  {at + 1}. {currency} {total}  {choice.room.name}  [{choice.supplier.title} {choice.id}]"
-    )
+    name: Str = if choice.room.name.is_blank() { "(no name)" } else { choice.room.name }
+    lines.push("  {at + 1}. {currency} {total}  {name}  [{choice.supplier.title} {choice.id}]")
     lines.push(detail("Pay", payment(choice, currency)))
     lines.push(detail("Beds", bedding(choice)))
     if not choice.perks.is_empty() {

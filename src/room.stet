@@ -34,8 +34,12 @@ fn Kind.marked(self) -> List<Text> {
 }
 
 fn kind_of(name: Str, bed_description: Str) -> Kind? {
+  if name.is_blank() { return none }
   found = try beds.read(bed_description)
   words = plain_words(name)
+
+  // A name such as "-" says no more than a blank one.
+  if words.all(word => word.is_blank()) { return none }
   if words.any(word => hedges.has(word)) or beds.are_contradicted(found, words) { return none }
 
   // An unknown word may depend on its neighbors, as in "balcony, no sea view", so a name that has

@@ -221,7 +221,9 @@ fn wording(meanings: Picks, styles: Picks, part: Int) -> Text {
 
 fn worded(meanings: Picks, styles: Picks) -> Room {
   name = [0, 1, 2, 3, 4, 5].map(part => wording(meanings, styles, part).replace("?", "")).join(" ")
-  Room(name, wording(meanings, styles, 6))
+
+  // The word "Room" can only be left out if the name has another.
+  Room(if name.is_blank() { "Room" } else { name }, wording(meanings, styles, 6))
 }
 
 test "rooms that differ in any one way are never the same, however they're worded" (
