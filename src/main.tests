@@ -401,3 +401,26 @@ test "a room with no name hides no other" {
   expect run.stdout.contains("1. EUR 270.00  (no name)  [Atlas a1]")
   expect run.stdout.contains("Buys:     a room that may differ, for 30.00 more than choice 1")
 }
+
+// Atlas's change 1 offers a1 at 150.00, and its next reply is its last.
+fn run_after_a1(changes: [Text]) -> CommandResult {
+  run_against_b1([news(false, [plain_offer(1, "a1", 150)]), news(true, changes)])
+}
+
+test "an offer and its withdrawal with the same number set the offer aside" {
+  run = run_after_a1([atlas_withdrawn(1, "a1")])
+  expect choices(run) == ["Borealis b1"] and run.exit_code == 0
+  expect run.stdout.ends_with(
+    "Couldn't be compared\n  Atlas a1: it has two different changes numbered 1\n"
+  )
+}
+
+test "a higher-numbered change settles a conflict, and a true repeat isn't one" {
+  (changes, total) = each(
+    (List.filled(1, atlas_withdrawn(1, "a1")) + [plain_offer(2, "a1", 160)], "160.00"),
+    (List.filled(1, plain_offer(1, "a1", 150)), "150.00"),
+  )
+  run = run_after_a1(changes)
+  expect choices(run) == ["Atlas a1"] and run.stdout.contains("1. EUR {total}  Standard")
+  expect run.exit_code == 0 and not run.stdout.contains("Couldn't be compared")
+}
