@@ -170,3 +170,55 @@ test "each offer stands as the latest change that was heard left it" (
   expect findings.book.unusable() == []
   expect (findings.outcome is :finished) == is_finished
 }
+
+// ## Drawn changes, whose numbers may be used more than once
+
+data Notice { id: OfferId, number: SmallNumber, content: Content, ends_reply: Bool }
+type SmallNumber = Int where 1 <= it <= 3
+type Content = withdrawal | breakfast | half_board | unreadable
+type Notices = List<Notice> where it.size <= 8
+
+fn Notice.entry(self) -> Text {
+  match @content {
+    :withdrawal => atlas_withdrawn(@number, @id.name)
+    :breakfast => atlas_offered(@number, @id.name)
+    :half_board => atlas_offered(@number, @id.name, atlas_terms.replace("BB", "HB"))
+    :unreadable =>
+      json.object().put("type", "offer").put("number", @number).put("id", @id.name).finish()
+  }
+}
+
+fn Findings.standing(self, id: Str) -> Text {
+  match @book.listings.get(id) {
+    none => "withdrawal"
+    some(:priced(offer)) => if offer.perks.has(:dinner) { "half_board" } else { "breakfast" }
+    some(:unusable(reason)) => if reason.contains("terms") { "unreadable" } else { reason }
+  }
+}
+
+test "an offer stands as its highest-numbered changes left it, only if they agree" (
+  notices: Notices,
+) {
+  var replies = List<web.SendResult>(), batch = List<Text>()
+  for notice in notices {
+    batch.push(notice.entry())
+    if notice.ends_reply { replies.push(news(false, replace(edit batch, []))) }
+  }
+
+  // Changes to some other offer fill any gaps, so that nothing else keeps Atlas from finishing.
+  var http =
+    fake(replies + [news(true, batch + [1, 2, 3].map(number => atlas_withdrawn(number, "z")))])
+  findings = run(edit http)
+  expect findings.outcome == :finished
+
+  for id in OfferId.all {
+    own = notices.filter(notice => notice.id == id)
+    highest = own.map(notice => notice.number).max() else continue
+    said = own.filter(notice => notice.number == highest).map(notice => notice.content)
+    if said.all(content => content == said[0]) {
+      expect findings.standing(id.name) == said[0].name
+    } else {
+      expect findings.standing(id.name) == "it has two different changes numbered {highest}"
+    }
+  }
+}
