@@ -11,8 +11,6 @@
   is marked as incomplete until a reply is whole. An Atlas entry with no usable number or id says
   nothing. Nor does a reply that isn't UTF-8, or whose outer fields, such as `done` or `status`, can't
   be read.
-- **What if Atlas gives two changes to one offer the same number?** The second is taken for a repeat,
-  with no warning, even if it's a withdrawal. The alternative is to compare them, and report a conflict.
 - **How far can a small English vocabulary be trusted?** A hedge, a contradiction or a restriction in
   other words isn't noticed, so two rooms named "Doble con 2 camas o 1 cama" with "1 king" are alike, and
   an extra such as "Windowless" counts as a benefit. The
@@ -74,6 +72,9 @@
 - A hotel's deadline that a clock change skips or repeats is taken at its earlier reading.
 - An Atlas change counts even if earlier ones are missing, though Atlas hasn't finished until they come.
   If it has a number and an id but can't otherwise be read, its offer couldn't be compared.
+- If two changes to an Atlas offer have its highest number and don't come to the same thing, it couldn't
+  be compared, until a higher-numbered change settles it. That doesn't keep Atlas from finishing. The
+  order of extras, taxes and rules makes no difference, but the wording of a name or of beds does.
 - A Borealis rate whose id or hotel can't be read is left out, and so is its earlier version.
 - A supplier is asked again after half a second, or after its Retry-After. A call has 10 s at first, and
   that doubles each time it isn't enough. Errors and garbled replies are retried until the deadline. A

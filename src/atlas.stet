@@ -3,7 +3,7 @@ import json { Json, RawJson }
 import time
 import web
 import ./atlas_offer
-import ./book { Book, Change, ChangeNumber }
+import ./book { Book, Change, ChangeNumber, Listing, conflict, gist }
 import ./polling { Findings, Progress }
 import ./stay { Stay }
 
@@ -34,13 +34,17 @@ data Heading is Json { number: ChangeNumber, id: Text }
 data News { changes: List<Change>, is_done: Bool, flaw: Text? }
 
 pub fn search(api: web.Client, stay: Stay, deadline: Duration) -> Findings {
-  // However the polling goes and ends, each offer stands as one of Atlas's changes left it, and no
-  // reply had a later change to that offer.
+  // However the polling goes and ends, each offer stands as one of Atlas's changes left it, or is
+  // set aside for two that disagree.
   claim every id: Text {
     is_unheard_of(result.book, id)
       or any fetch_news returned news { stands_by_one_of(news.changes, result.book, id) }
+      or any fetch_news returned news {
+        any fetch_news returned other { is_disputed(news.changes, other.changes, result.book, id) }
+      }
   }
 
+  // No reply had a later change to an offer, or a disagreement that went unreported.
   claim every fetch_news returned news { has_heard(news.changes, result.book) }
 
   // It's only finished if the last reply was taken in as the end.
@@ -133,26 +137,53 @@ fn read_change(source: RawJson, stay: Stay) -> Change {
 // ## What the claims mean
 
 spec fn has_heard(changes: [Change], book: Book) -> Bool {
-  every change in changes { change.number <= book.last_number(change.id) }
+  every change in changes {
+    change.number < book.last_number(change.id)
+      or (is_latest(change, book, change.id)
+        and (gist(change.listing) == gist(book.listings.get(change.id))
+          or is_set_aside(book, change.id)))
+  }
 }
 
 spec fn is_unheard_of(book: Book, id: Text) -> Bool {
   book.listings.get(id) is none and book.last_number(id) == 0
 }
 
+spec fn is_latest(change: Change, book: Book, id: Text) -> Bool {
+  change.id == id and change.number == book.last_number(id)
+}
+
+spec fn is_set_aside(book: Book, id: Text) -> Bool {
+  book.listings.get(id) == conflict(book.last_number(id))
+}
+
 spec fn stands_by_one_of(changes: [Change], book: Book, id: Text) -> Bool {
   any change in changes {
-    change.id == id
-      and change.number == book.last_number(id)
-      and change.listing == book.listings.get(id)
+    is_latest(change, book, id) and change.listing == book.listings.get(id)
+  }
+}
+
+spec fn is_disputed(changes: [Change], others: [Change], book: Book, id: Text) -> Bool {
+  any change in changes {
+    is_latest(change, book, id) and is_set_aside_for(change.listing, others, book, id)
+  }
+}
+
+// The offer is set aside, and one of its latest changes disagrees with `listing`.
+spec fn is_set_aside_for(listing: Listing?, changes: [Change], book: Book, id: Text) -> Bool {
+  is_set_aside(book, id) and any change in changes {
+    is_latest(change, book, id) and gist(change.listing) != gist(listing)
   }
 }
 
 spec fn has_moved_on(before: Book, book: Book, changes: [Change]) -> Bool {
   every id: Text {
-    before.last_number(id) <= book.last_number(id)
-      and ((before.last_number(id) == book.last_number(id)
-          and before.listings.get(id) == book.listings.get(id))
-        or stands_by_one_of(changes, book, id))
+    if before.last_number(id) == book.last_number(id) {
+      before.listings.get(id) == book.listings.get(id)
+        or is_set_aside_for(before.listings.get(id), changes, book, id)
+    } else {
+      before.last_number(id) < book.last_number(id)
+        and (stands_by_one_of(changes, book, id) or is_disputed(changes, changes, book, id))
+    }
   }
 }

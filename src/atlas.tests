@@ -123,6 +123,32 @@ test "a change that names its offer ends the old one, even if the rest can't be 
   expect findings.book.unusable() is [("a", _)]
 }
 
+test "a change that comes again in another layout or order is only a repeat" {
+  (charge, rule) =
+    (`{"name": "fee", "amount": 1, "per": "stay", "due": "at_hotel"}`, `{"penalty": {"amount": 5}}`)
+  first = atlas_terms
+    .replace(`"wifi"`, `"wifi", "parking"`)
+    .replace(`"taxes": [`, "\"taxes\": [{charge}, ")
+    .replace(`"cancellation": [`, "\"cancellation\": [{rule}, ")
+  again = atlas_terms
+    .replace(`"wifi"`, `"Free parking", "wifi"`)
+    .replace(`"at_hotel"}`, "\"at_hotel\"\}, {charge}")
+    .replace(`100}}`, "100\}\}, {rule}")
+  var http = fake([
+    news(false, [atlas_offered(1, "a", first)]),
+    news(true, [atlas_offered(1, "a", samples.padded(again, ""))]),
+  ])
+  expect run(edit http).ids() == ["a"]
+}
+
+test "a repeated change that can't be priced keeps its own reason" {
+  terms = atlas_terms.replace("100.00", `"free"`)
+  var http = fake([
+    news(true, [atlas_offered(1, "a", terms), atlas_offered(1, "a", samples.padded(terms, ""))]),
+  ])
+  expect run(edit http).book.unusable() is [("a", reason)] and reason.contains("nightly_rates")
+}
+
 // ## A drawn history, delivered in any order, with repeats, gaps and entries that can't be read
 
 type OfferId = a | b | c

@@ -39,18 +39,17 @@ pub fn Book.apply(edit self, change: Change) {
     @listings.get(change.id) == change.listing
   }
 
-  // So is the next change, even if it has already come out of turn.
-  claim if is_in_turn and change.number == (old self).last_number(change.id) {
-    @listings.get(change.id) == change.listing
+  // Nobody can tell which of two changes with one number came last, so they have to agree.
+  claim if change.number == (old self).last_number(change.id) {
+    if gist(change.listing) == gist((old @listings).get(change.id)) {
+      identical(@listings, old @listings)
+    } else {
+      @listings.get(change.id) == conflict(change.number)
+    }
   }
 
   // An earlier change can't bring an offer back.
   claim if change.number < (old self).last_number(change.id) { identical(@listings, old @listings) }
-
-  // A repeat changes nothing.
-  claim if not is_in_turn and change.number <= (old self).last_number(change.id) {
-    identical(self, old self)
-  }
 
   claim every id: Text {
     id == change.id or @listings.get(id) == (old @listings).get(id)
@@ -61,18 +60,33 @@ pub fn Book.apply(edit self, change: Change) {
       == max((old self).last_number(id), if id == change.id { change.number } else { 0 })
   }
 
-  is_next = change.number == @revision + 1
-  if is_next { @revision = change.number }
+  if change.number == @revision + 1 { @revision = change.number }
 
   // A change has the offer's whole terms, so it needn't wait for the ones before it.
   last = @last_number(change.id)
-  if change.number < last or (change.number == last and not is_next) { return }
+  if change.number < last { return }
+  if change.number == last {
+    if gist(change.listing) != gist(@listings.get(change.id)) {
+      @listings[change.id] = conflict(change.number)
+    }
+
+    return
+  }
 
   @last_numbers[change.id] = change.number
   match change.listing {
     some(listing) => @listings[change.id] = listing
     none => _ = @listings.swap_remove(change.id)
   }
+}
+
+// What a change comes to, in whatever order it lists the offer's extras, taxes and rules.
+pub fn gist(listing: Listing?) -> Listing? {
+  if listing is some(:priced(offer)) { Listing.priced(offer.in_fixed_order()) } else { listing }
+}
+
+pub fn conflict(number: Size) -> Listing {
+  :unusable("it has two different changes numbered {number}")
 }
 
 // It's 0 for an offer that has had no change.

@@ -25,6 +25,15 @@ pub data Offer {
   policy: Policy,
 }
 
+pub fn Offer.in_fixed_order(self) -> Offer {
+  Offer {
+    ..self,
+    perks: @perks.sorted_by(perk => "{perk}"),
+    hotel_charges: @hotel_charges.sorted(),
+    policy: Policy { steps: @policy.steps.sorted_by(step => (step.from, step.penalty)) },
+  }
+}
+
 // Whether this offer is at least as good as `other` in every respect.
 fn Offer.covers(self, other: Offer, now: Moment) -> Bool {
   claim result == is_as_good(self, other, now)
