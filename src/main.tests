@@ -424,3 +424,37 @@ test "a higher-numbered change settles a conflict, and a true repeat isn't one" 
   expect choices(run) == ["Atlas a1"] and run.stdout.contains("1. EUR {total}  Standard")
   expect run.exit_code == 0 and not run.stdout.contains("Couldn't be compared")
 }
+
+// These make canceling cost nothing, so that only their number matters.
+fn b1_with_penalties(count: Size) -> Text {
+  penalties = List.filled(count, Text(`{"from": "2035-06-07T00:00:00Z", "cents": 0}`))
+  b1.replace(`"penalties": []`, "\"penalties\": [{penalties.join(", ")}]")
+}
+
+fn a1_with_rules(euros: Int, count: Size) -> Text {
+  rules = List.filled(count, Text(`{"penalty": {"amount": 0}}`))
+  plain_offer(1, "a1", euros)
+    .replace(`"cancellation": []`, "\"cancellation\": [{rules.join(", ")}]")
+}
+
+test "an offer with more than 100 cancellation rules is set aside" {
+  (rules, penalties, choice, set_aside) =
+    each((0, 101, "Atlas a1", "Borealis b1"), (101, 0, "Borealis b1", "Atlas a1"))
+  run = run_script(
+    [news(true, [a1_with_rules(330, rules)])],
+    [snapshot("complete", [b1_with_penalties(penalties)])],
+  )
+  expect choices(run) == [Text(choice)] and run.exit_code == 0
+  expect run.stdout.ends_with(
+    "Couldn't be compared\n  {set_aside}: it has more than 100 cancellation rules\n"
+  )
+}
+
+test "an offer with 100 cancellation rules is compared" {
+  (euros, choice) = each((330, "Borealis b1"), (270, "Atlas a1"))
+  run = run_script(
+    [news(true, [a1_with_rules(euros, 100)])],
+    [snapshot("complete", [b1_with_penalties(100)])],
+  )
+  expect choices(run) == [Text(choice)] and run.stdout.contains("1 of 2 offers")
+}
