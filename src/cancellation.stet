@@ -6,7 +6,10 @@ pub data Step { from: Moment, penalty: Cents }
 
 // Canceling is free before the first step. The steps may be in any order, and of two that begin
 // together, the costlier one applies.
-pub data Policy { steps: List<Step> }
+pub data Policy { steps: List<Step> } where steps.size <= max_rules
+
+// Policies are compared after the deadline, in a time that grows with the square of their size.
+const max_rules = 100
 
 // A step that's already in force, as for an offer that's never refundable. It begins at the first
 // moment there is, so that it can't override a step whose deadline passed long ago.

@@ -35,11 +35,9 @@ test "a schedule starts now and lists only the changes" {
 }
 
 type Small = Int where 0 <= it <= 6
+type SmallSteps = List<(Small, Small)> where it.size <= 100
 
-test "a schedule gives the policy's penalty on every day" (
-  steps: List<(Small, Small)>,
-  today: Small,
-) {
+test "a schedule gives the policy's penalty on every day" (steps: SmallSteps, today: Small) {
   terms = policy(steps.map(((number, cents)) => (Int(number), Cents(cents))))
   schedule = terms.schedule(day(today))
   for number in today..8 {

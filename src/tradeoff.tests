@@ -49,14 +49,15 @@ test "only the same room from another supplier is a fallback for an unconfirmed 
 }
 
 type Small = Int where 0 <= it <= 5
+type SmallSteps = List<(Small, Small)> where it.size <= 100
 
 fn small_policy(steps: [(Small, Small)]) -> Policy {
   policy(steps.map(((number, cents)) => (Int(number), Cents(cents))))
 }
 
 test "the periods are just the days when canceling is cheaper" (
-  mine: List<(Small, Small)>,
-  theirs: List<(Small, Small)>,
+  mine: SmallSteps,
+  theirs: SmallSteps,
   today: Small,
 ) {
   (first, second) = (small_policy(mine), small_policy(theirs))
@@ -69,7 +70,7 @@ test "the periods are just the days when canceling is cheaper" (
 }
 
 test "paying more for a listed choice always buys something" (
-  drafts: List<(Supplier, Small, Bool, List<(Small, Small)>)>,
+  drafts: List<(Supplier, Small, Bool, SmallSteps)>,
   unconfirmed: List<Supplier>,
 ) {
   offers = drafts.map(((supplier, total, has_wifi, steps)) => Offer {
