@@ -16,9 +16,6 @@
   an extra such as "Windowless" counts as a benefit. The
   alternative is never to compare an offer with unknown or no wording, and list many more duplicates.
   Some stay already: "Deluxe King, 1 King Bed" is unclear, since it may mean two.
-- **Should the size of an offer be limited?** It isn't, and comparing comes after the deadline. So two
-  offers with 50,000 penalties each keep the traveler waiting half a minute more, against rule 6, while
-  one penalty for each hour of a year takes a second. The alternative is to refuse offers over some size.
 - **Is paying later better?** No. Only the total is compared, however it's split between booking and
   the hotel.
 
@@ -79,5 +76,4 @@
 - A supplier is asked again after half a second, or after its Retry-After. A call has 10 s at first, and
   that doubles each time it isn't enough. Errors and garbled replies are retried until the deadline. A
   refusal such as 401, or a reply over 64 MiB, ends that supplier's polling.
-- The deadline ends the waiting and the reading, so a reply that hasn't all been read by then doesn't
-  count. Comparing and printing the offers come after it.
+- A reply that hasn't all been read by the deadline doesn't count.

@@ -40,6 +40,10 @@ have to be https, or on this machine. SUPPLIERS.md describes the two APIs, which
 The other options are `--adults` (2), `--currency` (EUR) and `--deadline` (30s). Repeat `--child AGE`
 for each child.
 
+The deadline ends the waiting and the reading. Comparing and printing come after it, so a very long
+list can take longer (see Size, below). An offer with more than 100 cancellation rules or penalties
+couldn't be compared, and is listed with that reason.
+
 | Exit code | Meaning |
 |-|-|
 | 0 | Both suppliers finished |

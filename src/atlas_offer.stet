@@ -64,6 +64,7 @@ pub fn read(id: Str, source: Str, stay: Stay) -> Listing {
 }
 
 fn Terms.offer(self, id: Str, stay: Stay) -> Offer {
+  cancellation.require_few_rules(@cancellation.size)
   stay.require_currency(@currency)
   if @nightly_rates.size != stay.nights() { fail Flaw.wrong_nights }
 

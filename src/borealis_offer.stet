@@ -52,6 +52,10 @@ pub fn read(id: Str, hotel: Hotel, source: Str, stay: Stay) -> Listing {
 }
 
 fn Rate.offer(self, id: Str, hotel: Hotel, stay: Stay) -> Offer {
+  if @cancellation is :schedule(schedule) {
+    cancellation.require_few_rules(schedule.penalties.size)
+  }
+
   quote = Quote {
     room: @price.cents_for(stay),
     child_rates: @children?.rates() else [],

@@ -11,6 +11,16 @@ pub data Policy { steps: List<Step> } where steps.size <= max_rules
 // Policies are compared after the deadline, in a time that grows with the square of their size.
 const max_rules = 100
 
+pub data TooManyRules {}
+
+TooManyRules is Shown {
+  fn text(self) -> Text { "it has more than {max_rules} cancellation rules" }
+}
+
+pub fn require_few_rules(count: Size) {
+  if count > max_rules { fail TooManyRules {} }
+}
+
 // A step that's already in force, as for an offer that's never refundable. It begins at the first
 // moment there is, so that it can't override a step whose deadline passed long ago.
 pub fn from_booking(penalty: Cents) -> Step {

@@ -433,8 +433,7 @@ fn b1_with_penalties(count: Size) -> Text {
 
 fn a1_with_rules(euros: Int, count: Size) -> Text {
   rules = List.filled(count, Text(`{"penalty": {"amount": 0}}`))
-  plain_offer(1, "a1", euros)
-    .replace(`"cancellation": []`, "\"cancellation\": [{rules.join(", ")}]")
+  plain_offer(1, "a1", euros).replace(`"cancellation":[]`, "\"cancellation\":[{rules.join(", ")}]")
 }
 
 test "an offer with more than 100 cancellation rules is set aside" {
