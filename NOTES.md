@@ -1,23 +1,9 @@
 # Notes
 
 ## Open questions about the spec
-- **Which suppliers?** The spec names none and gives no API. This program defines two, Atlas and
-  Borealis, that differ as real ones do. A real supplier would need its own reader in their place.
-- **How is a hotel recognized at both?** By a code that both suppliers share. Hotels are never matched
-  by name.
-- **What about an offer that can't be priced or read,** such as one in another currency? It can't be
-  compared, so it's named in the output with the reason, and is neither a choice nor a cause to drop one.
-- **What if part of a reply can't be read?** The rest counts, the supplier is asked again, and the list
-  is marked as incomplete until a reply is whole. An Atlas entry with no usable number or id says
-  nothing. Nor does a reply that isn't UTF-8, or whose outer fields, such as `done` or `status`, can't
-  be read.
-- **How far can a small English vocabulary be trusted?** A hedge, a contradiction or a restriction in
-  other words isn't noticed, so two rooms named "Doble con 2 camas o 1 cama" with "1 king" are alike, and
-  an extra such as "Windowless" counts as a benefit. The
-  alternative is never to compare an offer with unknown or no wording, and list many more duplicates.
-  Some stay already: "Deluxe King, 1 King Bed" is unclear, since it may mean two.
-- **Is paying later better?** No. Only the total is compared, however it's split between booking and
-  the hotel.
+- **Should one hotel's number of choices be limited?** It isn't, and comparing comes after the deadline.
+  So a supplier that lists 1,000 choices for one room, each with 100 penalties, keeps the traveler waiting
+  8 s more, against rule 6. The alternatives are a limit, or a faster way to compare policies.
 
 ## What must always hold
 1. I never lose an offer unless I'm shown one for the same room in the same hotel that costs no more,
@@ -32,6 +18,13 @@
 7. Whatever a broken supplier had sent, I see every offer of the other's that I'd have seen without it.
 
 ## Other rules
+- A hotel is recognized by the code that both suppliers share, and never by its name.
+- An offer that can't be priced or read, such as one in another currency, is named in the output with the
+  reason, and is neither a choice nor a cause to drop one.
+- Paying later isn't better. Only the total is compared, however it's split between booking and the hotel.
+- If part of a reply can't be read, the rest counts, the supplier is asked again, and the list is marked
+  as incomplete until a reply is whole. An Atlas entry with no usable number or id says nothing. Nor does
+  a reply that isn't UTF-8, or whose outer fields, such as `done` or `status`, can't be read.
 - A supplier's offers are unconfirmed when its status line gives a reason: it failed, or something was
   going wrong when the deadline passed. They still hide each other, but none of the other supplier's.
 - An unconfirmed choice has the line "Status:   unconfirmed" just after its Cancel line. A choice that's
@@ -45,8 +38,8 @@
   called a bed. "King" is one king, but a plural or "Twin" needs a number. If the description has a
   comma, every bed that it lists needs one, and "a" and "one" count.
 - A room is unclear too if its name contradicts its beds or hedges, as "Double or Twin", "Run of House"
-  and "bed type not guaranteed" do. So is one whose name is blank, which is printed as "(no name)", or
-  has only separators, such as "-".
+  and "bed type not guaranteed" do, or may mean more beds, as "Deluxe King, 1 King Bed" does. So is one
+  whose name is blank, which is printed as "(no name)", or has only separators, such as "-".
 - Each bed that a name mentions needs a bed of its own, so "Double Double" needs two, and a number has to
   be exact. A first one before "Room", "Suite" or "with" is only the type of room. "Double" by itself is
   met by a king or a queen, but "Double Bed" isn't. "Single" with no number needs just one single bed.

@@ -40,16 +40,24 @@ have to be https, or on this machine. SUPPLIERS.md describes the two APIs, which
 The other options are `--adults` (2), `--currency` (EUR) and `--deadline` (30s). Repeat `--child AGE`
 for each child.
 
-The deadline ends the waiting and the reading. Comparing and printing come after it, so a very long
-list can take longer (see Size, below). An offer with more than 100 cancellation rules or penalties
-couldn't be compared, and is listed with that reason.
-
 | Exit code | Meaning |
 |-|-|
 | 0 | Both suppliers finished |
 | 3 | One or both didn't, so the list may be incomplete |
 | 1 | Neither finished, and there are no offers |
 | 2 | An option or a setting is wrong |
+
+If a supplier failed, or something was going wrong with it when the deadline passed, its choices are
+marked `unconfirmed`. They may be gone, so they hide none of the other supplier's offers.
+
+## Limits
+
+- The deadline ends the waiting and the reading. Comparing and printing come after it, so a very long
+  list takes longer (see Size, below).
+- An offer with more than 100 cancellation rules or penalties is listed under "Couldn't be compared".
+- Wording is read with a small English vocabulary, and a hedge or a contradiction in other words isn't
+  noticed. An unknown extra counts as a benefit, so a restriction in unknown words, such as "Windowless",
+  isn't noticed either.
 
 ## What's proved
 
@@ -59,9 +67,14 @@ They're about calls that return, so they don't rule out a panic or a hang.
 **The choices**
 - An offer is dropped only for a kept one with the same hotel, beds, room features and terms (such as
   "no window") that costs no more, includes no less, and is no costlier to cancel from now on.
-- No choice is at least as good as another in all those ways. Each hotel code has just one list, with
-  no other hotel's offers in it. Hotels and their choices are cheapest first.
-- A room that was found unclear is never dropped, and never causes another to be.
+- An offer is never dropped for the other supplier's unconfirmed one. A supplier counts as unconfirmed
+  just if its search ended with a refusal, or with a trouble at the deadline.
+- No choice is at least as good as another in all those ways, unless it's unconfirmed and the other is
+  the other supplier's.
+- Each hotel code has just one list, with no other hotel's offers in it. Hotels and their choices are
+  cheapest first.
+- A room that was found unclear is never dropped, and never causes another to be. One with a blank name
+  is always found unclear.
 
 **The total,** given the room's price, the children's rates and the charges that were read
 - It's exactly the room, one rate for each child and each charge due at booking or at the hotel, with
@@ -69,7 +82,8 @@ They're about calls that return, so they don't rule out a panic or a hang.
 - There's no total if a child has no rate or several. Otherwise there is one, up to a trillion cents.
 
 **Replaced and withdrawn offers,** however the polling goes and ends
-- Each Atlas offer stands as the highest-numbered change that was read for it left it.
+- Each Atlas offer stands as the highest-numbered change that was read for it left it. It's set
+  aside instead just if two with that number disagree. What counts as disagreeing is only tested.
 - Borealis's offers all come from one list, and no list that was read had a higher revision.
 - The offers that are compared are all of those that could be priced, and no others.
 - A supplier counts as finished only if its last reply said so and no entry of it was reported as left
@@ -81,12 +95,16 @@ They're about calls that return, so they don't rule out a panic or a hang.
 - The way from a supplier's JSON to a total and a policy. Drawn terms are checked against a plain bill
   for each supplier, in three currencies, and Atlas's in three time zones.
 - What the words for beds and rooms mean. Drawn rooms that differ in one way never match, the same room
-  in known words does, and a name that lists beds that the room lacks makes it unclear. The words are
-  drawn from a small English vocabulary, and a contradiction or a hedge in other words isn't noticed.
-- Splitting a reply into its changes or rates, with drawn repeats, gaps, stale lists and bad entries.
+  in known words does, and a name that lists beds that the room lacks makes it unclear. So does a list
+  of beds with a comma and a missing number.
+- Splitting a reply into its changes or rates, with drawn repeats, reused numbers, gaps, stale lists and
+  bad entries, and the limit of 100 cancellation rules.
+- That the other supplier's choices are exactly those that it would have had without a broken one, even
+  in a tie, and that each offer is credited to the supplier that sent it.
 - Retries and the deadline, against fake suppliers that hang, fail, repeat themselves, answer slowly or
   send a reply that takes long to read.
 - What the words for meals, extras and terms mean, which of two equal offers is shown, what paying more
-  buys, and the printed text, including the warning that the list may be incomplete.
+  buys, and the printed text, including the Status line and the warning that the list may be incomplete.
 - Size. 200,000 offers at 1,000 hotels take about 5 s of processor time and 400 MB. Time grows with the
-  square of one hotel's choices: 2,000 take 0.2 s, and 20,000 take 15 s.
+  square of one hotel's choices: 2,000 take 0.2 s, and 20,000 take 15 s. With 100 penalties each, 1,000
+  can take 8 s, and 2,000 can take 32 s.
