@@ -1,9 +1,7 @@
 # Notes
 
 ## Open questions about the spec
-- **Should one hotel's number of choices be limited?** It isn't, and comparing comes after the deadline.
-  So a supplier that lists 1,000 choices for one room, each with 100 penalties, keeps the traveler waiting
-  8 s more, against rule 6. The alternatives are a limit, or a faster way to compare policies.
+None.
 
 ## What must always hold
 1. I never lose an offer unless I'm shown one for the same room in the same hotel that costs no more,
@@ -16,6 +14,9 @@
 6. A slow or broken supplier can't keep me waiting past the deadline or cost me the other's offers,
    and I'm told when the list may be incomplete.
 7. Whatever a broken supplier had sent, I see every offer of the other's that I'd have seen without it.
+8. Offers that my room list puts in different rooms never hide each other.
+9. No list makes a room the same as one with other beds, or an unclear room the same as any.
+10. A hotel that my list doesn't mention is shown exactly as it is without the list.
 
 ## Other rules
 - A hotel is recognized by the code that both suppliers share, and never by its name.
@@ -29,7 +30,7 @@
   going wrong when the deadline passed. They still hide each other, but none of the other supplier's.
 - An unconfirmed choice has the line "Status:   unconfirmed" just after its Cancel line. A choice that's
   measured against the other supplier's unconfirmed choice for the same room buys "a fallback" first.
-- Two rooms are the same if their beds are, and their names have the same features once abbreviations
+- Unlisted rooms are the same if their beds are, and their names have the same features once abbreviations
   are spelled out. "Standard" isn't assumed. A name with an unknown word has to match word for word,
   apart from a closing "Room" that doesn't follow a number or "Dormitory". The "A" of "Suite A" and the
   "Bed" of "Standard Bed" or "Single Bed" are unknown words. A name that describes a part of the room,
@@ -38,8 +39,11 @@
   called a bed. "King" is one king, but a plural or "Twin" needs a number. If the description has a
   comma, every bed that it lists needs one, and "a" and "one" count.
 - A room is unclear too if its name contradicts its beds or hedges, as "Double or Twin", "Run of House"
-  and "bed type not guaranteed" do, or may mean more beds, as "Deluxe King, 1 King Bed" does. So is one
+  and "bed type not guaranteed" do, or may mean more beds, as "Deluxe King 1 King Bed" does. So is one
   whose name is blank, which is printed as "(no name)", or has only separators, such as "-".
+- If just one of a name's comma-separated parts gives exactly the room's beds, each with a number, and it
+  isn't the first, the name is judged without it, but printed whole. The part is read as a description of
+  beds is, so "a king bed" counts, and "(1 King Bed)" doesn't.
 - Each bed that a name mentions needs a bed of its own, so "Double Double" needs two, and a number has to
   be exact. A first one before "Room", "Suite" or "with" is only the type of room. "Double" by itself is
   met by a king or a queen, but "Double Bed" isn't. "Single" with no number needs just one single bed.
@@ -51,8 +55,9 @@
   before Borealis's, then the first id. If both suppliers are unconfirmed, one of each is shown.
 - A hotel goes by the name that its cheapest choice gives it. Hotels and choices are cheapest first.
 - A choice is measured against the cheapest for the same room, or else the hotel's cheapest. It's
-  only called a different room for other beds, or if both names are understood and differ in more than
-  "standard" and "non-smoking".
+  only called a different room for other beds, if two entries of the room list have them, or if both
+  names, as sold, are understood and differ in more than "standard" and "non-smoking".
+- A hotel may have any number of choices.
 - A child is 0 to 17. An offer needs exactly one rate for each child's age to be priced.
 - A percentage is taken once, on the whole stay, and half a cent goes up. An amount with a fraction of a
   cent, or above a trillion cents, can't be priced.
@@ -70,3 +75,15 @@
   that doubles each time it isn't enough. Errors and garbled replies are retried until the deadline. A
   refusal such as 401, or a reply over 64 MiB, ends that supplier's polling.
 - A reply that hasn't all been read by the deadline doesn't count.
+- An offer is listed if its room is clear, and an entry of the room list for its hotel's exact code has
+  its whole name under its own supplier. Names are compared in lower case, trimmed, with each run of
+  spaces as one. Tabs, line breaks and no-break spaces count as spaces.
+- Two listed offers are for the same room just if one entry lists both and their beds are the same. A
+  listed offer and an unlisted one never are.
+- A listed choice is headed by my name for it as I wrote it, and "Sold as:" gives the supplier's.
+- "Not in the room list" ends the output, and names each clear, unlisted room with a current, priced
+  offer, even a dropped or unconfirmed one, at a hotel that the list mentions. Each comes once, as it's
+  compared, by hotel code, supplier and name. An entry with no supplier's names still mentions its hotel.
+- A list is refused before any call if it can't be read, has the wrong form or an unknown field, has a
+  blank code or name, or has two entries for a hotel that share my name or one supplier's. The message
+  gives the first fault, and a shared name as it's compared. A null or a repeated field is the wrong form.
