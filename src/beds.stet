@@ -7,14 +7,21 @@ pub type Bed = king | queen | double | single | sofa | bunk
 // Returns one item for each bed, in a fixed order. Returns none unless every word is understood,
 // since the word that isn't may be the one that matters, as in "1 king on request".
 pub fn read(description: Str) -> List<Bed>? {
+  // A comma may separate choices, as in "King, Queen", unless each kind of bed is counted.
+  read_groups(description, needs_numbers: description.contains(","))
+}
+
+// Whether a part of a room's name gives exactly the beds that were found, each with a number.
+pub fn are_repeated(found: List<Bed>, part: Str) -> Bool {
+  read_groups(part, needs_numbers: true) == found
+}
+
+fn read_groups(description: Str, needs_numbers: Bool) -> List<Bed>? {
   text = unicode.lower(description)
     .replace(",", " and ")
     .replace("+", " and ")
     .replace("&", " and ")
     .replace("-", " ")
-
-  // A comma may separate choices, as in "King, Queen", unless each kind of bed is counted.
-  needs_numbers = description.contains(",")
 
   var beds = List<Bed>()
   for group in unicode.words(text).split_where(word => word == "and") {

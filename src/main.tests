@@ -457,3 +457,43 @@ test "an offer with 100 cancellation rules is compared" {
   )
   expect choices(run) == [Text(choice)] and run.stdout.contains("1 of 2 offers")
 }
+
+// ## Rooms' names
+
+fn named_offer(number: Int, name: Str, euros: Int) -> Text {
+  plain_offer(number, "a{number}", euros).replace("Standard", name)
+}
+
+fn named_rate(id: Str, name: Str, euros: Int) -> Text {
+  b1.replace("b1", id).replace("30000", "{euros}00").replace("Standard", name)
+}
+
+fn run_with_names(atlas_name: Str, borealis_name: Str) -> CommandResult {
+  run_script(
+    [news(true, [named_offer(1, atlas_name, 270)])],
+    [snapshot("complete", [named_rate("b1", borealis_name, 300)])],
+  )
+}
+
+test "a name that repeats its beds matches one that doesn't, and is printed whole" {
+  (name, other) = each(
+    ("Deluxe Room, 1 King Bed, Sea View", "Deluxe King w/ocean view"),
+    ("Deluxe King, 1 King Bed", "Deluxe"),
+    ("Alfama Loft, one king-size bed", "Alfama Loft"),
+  )
+  run = run_with_names(name, other)
+  expect choices(run) == ["Atlas a1"] and run.stdout.contains("270.00  {name}  [Atlas a1]")
+}
+
+test "a name that does more than repeat its beds matches no shorter one" {
+  (name, other, is_unclear) = each(
+    ("Suite, 1 Bedroom", "Suite", false),
+    ("Deluxe, 2 King Beds", "Deluxe", true),
+    ("Deluxe Twin, 1 King Bed", "Deluxe", true),
+    ("Deluxe, 1 King Bed, on request", "Deluxe", true),
+    ("Suite, 1 King Bed, 1 King Bed", "Suite", true),
+  )
+  run = run_with_names(name, other)
+  expect choices(run) == ["Atlas a1", "Borealis b1"]
+  expect run.stdout.cut_text("[Borealis b1]").0.contains("(unclear,") == is_unclear
+}

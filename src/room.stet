@@ -33,9 +33,10 @@ fn Kind.marked(self) -> List<Text> {
   @features.filter(each => each is not "standard" | "non smoking")
 }
 
-fn kind_of(name: Str, bed_description: Str) -> Kind? {
-  if name.is_blank() { return none }
+fn kind_of(written_name: Str, bed_description: Str) -> Kind? {
+  if written_name.is_blank() { return none }
   found = try beds.read(bed_description)
+  name = without_repeated_beds(written_name, found)
   words = plain_words(name)
 
   // A name such as "-" says no more than a blank one.
@@ -47,6 +48,15 @@ fn kind_of(name: Str, bed_description: Str) -> Kind? {
   // part of the room.
   known = if adds_a_room(words) or qualifies_a_part(name) { none } else { known_features(words) }
   Kind { beds: found, features: known else [whole_name(words)] }
+}
+
+// Makes "Deluxe King" of "Deluxe King, 1 King Bed". A name that gives its beds in two parts may
+// mean twice as many, so it's left whole.
+fn without_repeated_beds(name: Str, found: List<Bed>) -> Text {
+  if not name.contains(",") { return name }
+  parts = name.split(',').list()
+  others = parts.filter(part => not beds.are_repeated(found, part))
+  if others.size == parts.size - 1 and others[0] == parts[0] { others.join(",") } else { name }
 }
 
 // These leave the choice of room or beds to the hotel.

@@ -370,3 +370,46 @@ test "a room is unclear just when its name lists beds that it doesn't have" (
     expect_judged(promised, actual, phrasing, opening)
   }
 }
+
+// ## Beds that a name repeats
+
+test "a name is judged without the one later part that repeats its beds" (
+  meanings: Picks,
+  styles: Picks,
+  actual: Beds,
+) {
+  pieces = [0, 1, 2, 3, 4, 5].map(part => wording(meanings, styles, part).replace("?", ""))
+  description = phrase(actual, :numbered)
+  for repeated in [description, phrase(actual, :abbreviated)] {
+    for at in 1..=pieces.size {
+      var longer = copy pieces
+      longer.insert(at, repeated)
+      room = Room(longer.join(", "), description)
+      expect room.kind == Room(pieces.join(", "), description).kind
+      expect room.name == longer.join(", ")
+    }
+  }
+}
+
+test "beds stay in a name if they come first, come twice, have no number or are other beds" (
+  actual: Beds,
+  other: Beds,
+) {
+  description = phrase(actual, :numbered)
+
+  // "Loft" is an unknown word, so any part that stays in the name prevents a match.
+  loft = Room("Loft", description)
+  expect not Room("{description}, Loft", description).is_same_as(loft)
+  expect not Room("Loft, {phrase(actual, :one_by_one)}", description).is_same_as(loft)
+  expect Room("Loft, {description}, {phrase(actual, :abbreviated)}", description).kind is none
+  expect Room("{description}, Loft, {description}", description).kind is none
+
+  for named in [other, List.filled(1, actual[0])] {
+    part = phrase(named, :numbered)
+    expect Room("Loft, {part}", description).is_same_as(loft) == (part == description)
+  }
+}
+
+test "a name with nothing but a later part that repeats its beds is unclear" {
+  expect Room(each(", 1 King Bed", " - , 1 King Bed,"), "1 king").kind is none
+}
