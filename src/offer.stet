@@ -63,10 +63,18 @@ pub spec fn can_stand_in(offer: Offer, other: Offer, unconfirmed: [Supplier], no
 // The spec's rule, for claims.
 pub spec fn is_as_good(offer: Offer, other: Offer, now: Moment) -> Bool {
   offer.hotel.code == other.hotel.code
-    and offer.room.kind is not none
-    and offer.room.kind == other.room.kind
+    and is_same_room(offer.room, other.room)
     and offer.price.total <= other.price.total
     and (every perk in other.perks { offer.perks.has(perk) })
     and offer.caveats == other.caveats
     and cancellation.never_costlier(offer.policy, other.policy, now)
+}
+
+spec fn is_same_room(one: Room, another: Room) -> Bool {
+  (some(mine), some(theirs)) = (one.kind, another.kind) else return false
+  match (mine.listed_as, theirs.listed_as) {
+    (none, none) => mine == theirs
+    (some(name), some(other_name)) => name == other_name and mine.beds == theirs.beds
+    else => false
+  }
 }

@@ -7,22 +7,37 @@ import ./beds { Bed }
 // clearly which room the guest will get.
 pub data Room { name: Text, bed_description: Text, kind: Kind? }
 
-pub data Kind { beds: List<Bed>, features: List<Text> }
+// `listed_as` is the traveler's own name for the room, if their room list has it.
+pub data Kind { beds: List<Bed>, features: List<Text>, listed_as: Text? = none }
 
 pub fn Room.new(name: Str, bed_description: Str) -> Room {
   claim if beds.read(bed_description) is none { result.kind is none }
   claim if name.is_blank() { result.kind is none }
-  claim if result.kind is some(kind) { beds.read(bed_description) == kind.beds }
+  claim if result.kind is some(kind) {
+    beds.read(bed_description) == kind.beds and kind.listed_as is none
+  }
 
   Room { name, bed_description, kind: kind_of(name, bed_description) }
 }
 
-pub fn Room.is_same_as(self, other: Room) -> Bool { @kind is not none and @kind == other.kind }
+// An unclear room is never listed.
+pub fn Room.list_as(edit self, take own_name: Text?) {
+  if edit @kind is some(kind) { kind.listed_as = own_name }
+}
+
+// The room list overrules the words of a name, but never the beds.
+pub fn Room.is_same_as(self, other: Room) -> Bool {
+  (some(mine), some(theirs)) = (@kind, other.kind) else return false
+  mine.listed_as == theirs.listed_as
+    and mine.beds == theirs.beds
+    and (mine.listed_as is not none or mine.features == theirs.features)
+}
 
 // Two rooms that don't match may still be one room in other words.
 pub fn Room.surely_differs_from(self, other: Room) -> Bool {
   (some(mine), some(theirs)) = (@kind, other.kind) else return false
   if mine.beds != theirs.beds { return true }
+  if mine.listed_as is some(one) and theirs.listed_as is some(another) { return one != another }
   mine.is_understood() and theirs.is_understood() and mine.marked() != theirs.marked()
 }
 

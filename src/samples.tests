@@ -66,6 +66,11 @@ pub fn king(id: Str, total: Cents) -> Offer {
   }
 }
 
+pub fn listed(take room: Room, own_name: Text?) -> Room {
+  room.list_as(own_name)
+  room
+}
+
 pub fn moment(text: Str) -> Moment { time.parse(text) else panic("a test's time is valid") }
 
 // For the sample stay, it comes to 330.00 + 19.80 of VAT + 12.00 at the hotel.

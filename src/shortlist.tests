@@ -1,7 +1,7 @@
 import ./offer { Hotel }
 import ./perks { Perk }
 import ./room { Room }
-import ./samples { day, king, policy }
+import ./samples { day, king, listed, policy }
 
 fn kept(offers: [Offer], unconfirmed: [Supplier] = []) -> List<Text> {
   worthwhile(offers, unconfirmed, day(0)).map(offer => offer.id)
@@ -53,9 +53,12 @@ test "choices are grouped by the hotel's code, with the cheapest first" {
 
 type Few = Int where 0 <= it <= 2
 
-// `penalties` has one for each of days 0, 1 and 2.
+// `penalties` has one for each of days 0, 1 and 2. `entry` is the room list's entry that has its
+// name.
 data Sketch {
   supplier: Supplier,
+  is_suite: Bool,
+  entry: Few?,
   beds: Few,
   total: Few,
   has_breakfast: Bool,
@@ -68,6 +71,8 @@ const unclear_beds = 2
 fn Sketch.is_as_good_as(self, other: Sketch) -> Bool {
   @beds == other.beds
     and @beds != unclear_beds
+    and @entry == other.entry
+    and (@entry is not none or @is_suite == other.is_suite)
     and @total <= other.total
     and @has_breakfast >= other.has_breakfast
     and @has_wifi >= other.has_wifi
@@ -83,16 +88,20 @@ fn Sketch.offer(self, id: Str) -> Offer {
   var perks = List<Perk>()
   if @has_breakfast { perks.push(:breakfast) }
   if @has_wifi { perks.push(:wifi) }
+  name = if @is_suite { "Suite" } else { "Deluxe" }
+  room = Room(name, ["king", "2 singles", "king or twin"][@beds])
   Offer {
     ..king(id, @total),
     supplier: @supplier,
-    room: Room("Deluxe", ["king", "2 singles", "king or twin"][@beds]),
+    room: listed(room, @entry.map(number => "Room {number}")),
     perks,
     policy: policy([(2, @penalties[2]), (0, @penalties[0]), (1, @penalties[1])]),
   }
 }
 
-test "the shortlist matches a model that compares every pair" (sketches: List<Sketch>) {
+test "the shortlist matches a model that compares every pair" (drawn: List<Sketch>) {
+  // With one name and no room list, many more of them are for the same room.
+  sketches = each(drawn, drawn.map(sketch => Sketch { ..sketch, is_suite: false, entry: none }))
   unconfirmed: List<Supplier> = each([], [:atlas], [:borealis], [:atlas, :borealis])
   var offers = List<Offer>(), expected = List<Text>()
   for i, sketch in sketches {

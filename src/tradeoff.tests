@@ -1,6 +1,6 @@
 import ./money { Cents }
 import ./room { Room }
-import ./samples { day, king, policy }
+import ./samples { day, king, listed, policy }
 import ./shortlist
 
 test "the cheapest choice has nothing to be measured against" {
@@ -46,6 +46,31 @@ test "only the same room from another supplier is a fallback for an unconfirmed 
   (supplier, unconfirmed) = each((Supplier.atlas, Supplier.atlas), (:borealis, :borealis))
   with_wifi = Offer { ..dear, supplier, perks: [:wifi] }
   expect of(with_wifi, [cheap], [unconfirmed], day(0))?.gains == [:perk(:wifi)]
+}
+
+fn gains_over(room: Room, rival: Room) -> List<Advantage>? {
+  (dear, cheap) = (Offer { ..king("b", 120), room }, Offer { ..king("a", 100), room: rival })
+  of(dear, [cheap], [], day(0))?.gains
+}
+
+test "listed rooms are the same if their entry and beds are, and otherwise they're different" {
+  rival = listed(Room("Deluxe", "1 king"), "Annex")
+  name = each("Deluxe", "Superior", "Ocean Loft")
+  expect gains_over(listed(Room(name, "1 king"), "Annex"), rival) == []
+  expect gains_over(listed(Room(name, "1 queen"), "Annex"), rival) == [:other_room]
+  expect gains_over(listed(Room(name, "1 king"), "Main House"), rival) == [:other_room]
+  expect gains_over(listed(Room(name, "king or twin"), "Annex"), rival) == [:maybe_other_room]
+}
+
+test "a listed room and an unlisted one may differ, unless their words say that they do" {
+  (unlisted, gain) = each(
+    (Room("Deluxe", "1 king"), Advantage.maybe_other_room),
+    (Room("Annex", "1 king"), Advantage.maybe_other_room),
+    (Room("Superior", "1 king"), Advantage.other_room),
+    (Room("Deluxe", "1 queen"), Advantage.other_room),
+  )
+  annex = listed(Room("Deluxe", "1 king"), "Annex")
+  expect gains_over(annex, unlisted) == [gain] and gains_over(unlisted, annex) == [gain]
 }
 
 type Small = Int where 0 <= it <= 5
