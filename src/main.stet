@@ -2,6 +2,7 @@
 import cli
 import client
 import io
+import system
 import tasks
 import time
 import web
@@ -10,6 +11,7 @@ import ./borealis
 import ./money { Currency }
 import ./polling { Findings }
 import ./report
+import ./room_list { RoomList }
 import ./stay { Adults, ChildAge, Stay }
 
 type City = Text where not it.is_blank(), "can't be blank"
@@ -25,6 +27,7 @@ data Options {
   child_ages: List<ChildAge>,  // once for each child
   currency: Currency = "EUR",
   deadline: Deadline = 30s,  // how long to wait for the suppliers
+  rooms: cli.File?,          // a JSON list that says which rooms are the same
 } where check_in < check_out, "--check-out must be after --check-in"
 
 Options is cli.Cli {
@@ -77,7 +80,17 @@ fn main() -> u8 {
     return io.report(2, "same-room: {e}")
   }
 
+  var rooms = RoomList()
+  if options.rooms is some(file) {
+    rooms = room_list.read(io.read(file.path())) catch e {
+      return match e {
+        io.Error(unreadable) => io.report(2, "same-room: {unreadable}")
+        else => io.report(2, "same-room: {file}: {system.unquoted_line("{e}")}")
+      }
+    }
+  }
+
   suppliers = search(atlas_api, borealis_api, options)
-  Console.print(report.write(options.stay(), suppliers, Clock.now()))
+  Console.print(report.write(options.stay(), suppliers, Clock.now(), rooms))
   exit_code(suppliers)
 }

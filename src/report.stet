@@ -6,17 +6,18 @@ import ./beds
 import ./money { Currency }
 import ./offer { Offer, Supplier }
 import ./polling { Findings }
+import ./room_list { RoomList }
 import ./shortlist
 import ./stay { Stay }
 import ./tradeoff { Advantage, Period, Tradeoff }
 
-pub fn write(stay: Stay, suppliers: [Findings], now: Moment) -> Text {
+pub fn write(stay: Stay, suppliers: [Findings], now: Moment, rooms: RoomList = RoomList()) -> Text {
   // What's compared is all that the suppliers now offer, and nothing that they used to.
   claim before shortlist.by_hotel(compared, doubted, moment) {
     moment == now and are_current(compared, suppliers) and are_unconfirmed(doubted, suppliers)
   }
 
-  offers = current_offers(suppliers)
+  offers = rooms.apply(current_offers(suppliers))
   unconfirmed = unconfirmed_suppliers(suppliers)
   hotels = shortlist.by_hotel(offers, unconfirmed, now)
 
@@ -111,8 +112,9 @@ fn hotel_lines(
   var lines: List<Text> = ["", "{hotel.name} ({hotel.code})"]
   for at, choice in choices {
     total = money.format(choice.price.total, currency)
-    name: Str = if choice.room.name.is_blank() { "(no name)" } else { choice.room.name }
+    name = room_name(choice)
     lines.push("  {at + 1}. {currency} {total}  {name}  [{choice.supplier.title} {choice.id}]")
+    if choice.room.kind?.listed_as is not none { lines.push(detail("Sold as", choice.room.name)) }
     lines.push(detail("Pay", payment(choice, currency)))
     lines.push(detail("Beds", bedding(choice)))
     if not choice.perks.is_empty() {
@@ -131,6 +133,11 @@ fn hotel_lines(
   }
 
   lines
+}
+
+fn room_name(choice: Offer) -> Str {
+  if choice.room.kind is some(kind) and kind.listed_as is some(own_name) { return own_name }
+  if choice.room.name.is_blank() { "(no name)" } else { choice.room.name }
 }
 
 fn detail(label: Str, text: Str) -> Text { "     {"{label}:".pad_end(9)} {text}" }
