@@ -606,6 +606,39 @@ test "a listed offer is a fallback for an unconfirmed one of its entry" {
   expect run.stdout.ends_with("Buys:     a fallback, for 150.00 more than choice 1\n")
 }
 
+test "the rooms that the list lacks come last, each once, if they have a current, priced offer" {
+  changes = [
+    named_offer(1, "Double Room", 270),
+    named_offer(2, "King Room", 285),
+    named_offer(3, "Attic", 290),
+    atlas_withdrawn(4, "a3"),
+  ]
+  rates = [
+    named_rate("b1", "Double Room", 300),
+    named_rate("b2", " DOUBLE ROOM ", 310),
+    named_rate("b3", "Cellar", 320).replace("EUR", "USD"),
+  ]
+  run = run_finished(changes, rates, my_rooms)
+  expect run.exit_code == 0 and choices(run) == ["Atlas a1", "Atlas a2"]
+  expect run.stdout.cut_text("Buys:     ").1 == """
+    a room that may differ, for 15.00 more than choice 1
+
+    Couldn't be compared
+      Borealis b3: it has an amount in USD
+
+    Not in the room list
+      H1 Atlas: "king room"
+      H1 Borealis: "double room"
+
+    """
+}
+
+test "the list needs a room's whole name, even with the beds that it repeats" {
+  run = run_with_names("Loft with Sea View, 1 King Bed", "Ocean Loft", my_rooms)
+  expect choices(run) == ["Atlas a1", "Borealis b1"]
+  expect run.stdout.ends_with("\n  H1 Atlas: \"loft with sea view, 1 king bed\"\n")
+}
+
 test "a bad list is refused before any call, with the file's name and what's wrong" {
   (entry, message) = each(
     (

@@ -6,7 +6,7 @@ import ./beds
 import ./money { Currency }
 import ./offer { Offer, Supplier }
 import ./polling { Findings }
-import ./room_list { RoomList }
+import ./room_list { Alias, RoomList }
 import ./shortlist
 import ./stay { Stay }
 import ./tradeoff { Advantage, Period, Tradeoff }
@@ -35,6 +35,9 @@ pub fn write(stay: Stay, suppliers: [Findings], now: Moment, rooms: RoomList = R
 
   unusable = suppliers.flat_map(unusable_lines)
   if not unusable.is_empty() { lines.append(["", "Couldn't be compared"] + unusable) }
+
+  missing = rooms.missing(offers).map(missing_line)
+  if not missing.is_empty() { lines.append(["", "Not in the room list"] + missing) }
 
   // A supplier's words mustn't be able to forge a line or control the terminal.
   lines.map(line => printf.replace_control_chars(line)).join("\n")
@@ -101,6 +104,8 @@ fn status(findings: Findings) -> Text {
 fn unusable_lines(findings: Findings) -> List<Text> {
   findings.book.unusable().map(((id, reason)) => "  {findings.supplier.title} {id}: {reason}")
 }
+
+fn missing_line(alias: Alias) -> Text { "  {alias.hotel} {alias.supplier.title}: \"{alias.name}\"" }
 
 fn hotel_lines(
   choices: [Offer],

@@ -5,6 +5,7 @@ import ./offer { Hotel, Supplier }
 import ./polling { Outcome }
 import ./price { Price }
 import ./room { Room }
+import ./room_list
 import ./samples { borealis_terms, day, king, moment, policy, stay_with }
 
 fn findings(offers: [Offer], outcome: Outcome = :finished) -> Findings {
@@ -100,6 +101,17 @@ test "a supplier's words can't add a line or an escape" {
   forged = Offer { ..king("a", 100), room: Room("Deluxe\n  2. EUR 0.01\u{1b}[2J", "king") }
   text = write(stay_with([]), [findings([forged])], day(1))
   expect not text.contains("\n  2.") and not text.contains("\u{1b}")
+}
+
+test "a listed or a missing room's name can't add a line or an escape" {
+  rooms = room_list.read(`[{"hotel": "H1", "room": "Mine\n!\u001b[2J", "atlas": ["Loft !"]}]`)
+  offers = [
+    Offer { ..king("a", 100), room: Room("Loft\n!", "king") },
+    Offer { ..king("b", 100), room: Room("Attic\u{1b}[2J", "king") },
+  ]
+  text = write(stay_with([]), [findings(offers)], day(1), rooms)
+  expect text.contains("Sold as:  Loft") and text.contains("H1 Atlas: \"attic")
+  expect not text.contains("\n!") and not text.contains("\u{1b}")
 }
 
 test "a time shows its seconds only if it has some, and may be at either end of the calendar" {
@@ -232,4 +244,36 @@ test "whatever a broken supplier had sent, the other's choices are what they'd b
     (drawn_findings(one, sent, trouble), drawn_findings(another, others, other_outcome))
   both = [broken, other].sorted_by(found => Int(found.supplier))
   expect shown_from(another, both) == shown_from(another, [other])
+}
+
+// Each entry has its name under one supplier, or under neither.
+fn list_for_h2(entries: [(Text, Supplier?)]) -> RoomList {
+  rows = entries.map(
+    ((name, supplier)) => json.object()
+      .put("hotel", "H2")
+      .put("room", "My {name}")
+      .raw((supplier else :atlas).name, if supplier is none { "[]" } else { "[\"{name}\"]" })
+      .finish()
+  )
+  room_list.read("[{rows.join(", ")}]")
+}
+
+test "a hotel that the list doesn't mention is shown as it is without the list, in the same place" (
+  drafts: List<(Supplier, Bool, Few, Few)>,
+  listed_under: [Supplier?; 3],
+) {
+  names: List<Text> = ["Double Room", "King Room", "Loft"]
+  var offers = List<Offer>()
+  for at, (supplier, is_mentioned, name, total) in drafts {
+    hotel = Hotel { code: if is_mentioned { "H2" } else { "H1" }, name: "Inn {at}" }
+    offers.push(Offer { ..king("{at}", total), supplier, hotel, room: Room(names[name], "king") })
+  }
+
+  rooms = list_for_h2([0, 1, 2].map(at => (names[at], listed_under[at])))
+  without = write(stay_with([]), [findings(offers)], day(1))
+  text = write(stay_with([]), [findings(offers)], day(1), rooms)
+  expect text.count("H1") == without.count("H1")
+  for at, section in without.split_text("\n\n").list() {
+    if section.contains("H1") { expect text.split_text("\n\n").get(at) == section }
+  }
 }

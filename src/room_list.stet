@@ -78,3 +78,16 @@ pub fn RoomList.apply(self, take offers: List<Offer>) -> List<Offer> {
 
   offers
 }
+
+// The clear rooms that the list lacks at the hotels that it mentions, each once and in order. The
+// list has already been applied to `offers`.
+pub fn RoomList.missing(self, offers: [Offer]) -> List<Alias> {
+  var found = Set<Alias>()
+  for offer in offers {
+    if @hotels.has(offer.hotel.code) and offer.room.kind is some(kind) and kind.listed_as is none {
+      found.put(alias_of(offer))
+    }
+  }
+
+  found.keys().sorted_by(alias => (alias.hotel[..], Int(alias.supplier), alias.name[..]))
+}

@@ -31,7 +31,7 @@ data Wording { meaning: Meaning, spelling: Few }
 type Meaning = Int where 0 <= it <= 3
 type Wordings = List<Wording> where it.size <= 2
 
-// The first spelling of each is the one that's compared.
+// The first spelling of each is the one that's compared. Those are in order, as are the codes.
 const spellings: List<List<Text>> = [
   ["sea loft", " SEA   Loft ", "Sea\u{a0}\tLoft\n"],
   ["sea loft, 1 king bed", "Sea Loft, 1 King Bed", "sea loft,  1 KING bed "],
@@ -108,4 +108,29 @@ test "offers are listed as a search of every entry would list them" (
   offers = read(file_of(rows)).apply(sketches.map(sketch => sketch.offer()))
   expect offers.map(each => each.room.kind?.listed_as)
     == sketches.map(sketch => sketch.own_name(rows))
+}
+
+test "the missing rooms are those that trying every name in order finds" (
+  drawn: List<Row>,
+  sketches: List<Sketch>,
+) {
+  rows = without_clashes(drawn)
+  unlisted = sketches
+    .filter(sketch => sketch.is_clear and sketch.own_name(rows) is none)
+    .map(sketch => (Int(sketch.hotel), sketch.supplier, Int(sketch.name.meaning)))
+
+  var expected = List<Alias>()
+  for hotel, code in codes {
+    if not rows.any(row => row.hotel == hotel) { continue }
+    for supplier in [Supplier.atlas, Supplier.borealis] {
+      for meaning, ways in spellings {
+        if unlisted.has((hotel, supplier, meaning)) {
+          expected.push(Alias { hotel: code, supplier, name: ways[0] })
+        }
+      }
+    }
+  }
+
+  list = read(file_of(rows))
+  expect list.missing(list.apply(sketches.map(sketch => sketch.offer()))) == expected
 }
