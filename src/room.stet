@@ -28,9 +28,9 @@ pub fn Room.list_as(edit self, take own_name: Text?) {
 // The room list overrules the words of a name, but never the beds.
 pub fn Room.is_same_as(self, other: Room) -> Bool {
   (some(mine), some(theirs)) = (@kind, other.kind) else return false
-  mine.listed_as == theirs.listed_as
+  (mine.listed_as is not none or mine.features == theirs.features)
+    and mine.listed_as == theirs.listed_as
     and mine.beds == theirs.beds
-    and (mine.listed_as is not none or mine.features == theirs.features)
 }
 
 // Two rooms that don't match may still be one room in other words.
