@@ -51,6 +51,12 @@ fn Offer.covers(self, other: Offer, now: Moment) -> Bool {
 pub fn Offer.hides(self, other: Offer, unconfirmed: [Supplier], now: Moment) -> Bool {
   claim result == can_stand_in(self, other, unconfirmed, now)
 
+  // Whatever a room list says, it can't cost the traveler a room that it keeps apart, one with
+  // other beds or one that's unclear.
+  claim if @room.kind?.listed_as != other.room.kind?.listed_as { not result }
+  claim if @room.kind?.beds != other.room.kind?.beds { not result }
+  claim if @room.kind is none or other.room.kind is none { not result }
+
   @covers(other, now) and (@supplier == other.supplier or not unconfirmed.has(@supplier))
 }
 

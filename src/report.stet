@@ -13,8 +13,16 @@ import ./tradeoff { Advantage, Period, Tradeoff }
 
 pub fn write(stay: Stay, suppliers: [Findings], now: Moment, rooms: RoomList = RoomList()) -> Text {
   // What's compared is all that the suppliers now offer, and nothing that they used to.
+  // They only pass through the room list, which can change nothing but what they're listed as.
+  claim before RoomList.apply(list, given) {
+    identical(list, rooms) and are_current(given, suppliers)
+  }
+
   claim before shortlist.by_hotel(compared, doubted, moment) {
-    moment == now and are_current(compared, suppliers) and are_unconfirmed(doubted, suppliers)
+    moment == now
+      and are_unconfirmed(doubted, suppliers)
+      and last RoomList.apply returned listed
+      and listed == compared
   }
 
   offers = rooms.apply(current_offers(suppliers))
