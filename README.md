@@ -12,7 +12,7 @@ Build it with `stet build`. This runs it against two pretend suppliers on your o
     Lisbon, 2035-06-10 to 2035-06-13, for 2 adults and 1 child aged 8
     Atlas finished.
     Borealis finished.
-    Worth a look: 3 of 5 offers.
+    Worth a look: 5 of 7 offers.
 
     Casa Alfama (H200)
       1. EUR 278.40  STD  [Atlas a4]
@@ -31,24 +31,96 @@ Build it with `stet build`. This runs it against two pretend suppliers on your o
          Includes: breakfast
          Cancel:   free, then 125.00 from 2035-06-08 17:00 UTC
          Buys:     breakfast, cheaper cancellation at any time, for 59.30 more than choice 1
+      3. EUR 501.00  LOFT WITH SEA VIEW  [Atlas a6]
+         Pay:      477.00 at booking, 24.00 at the hotel (city tax)
+         Beds:     1 king
+         Cancel:   477.00 at any time
+         Buys:     a room that may differ, for 107.00 more than choice 1
+         Gives up: cheaper cancellation at any time
+      4. EUR 519.00  Ocean Loft  [Borealis b3]
+         Pay:      495.00 at booking, 24.00 at the hotel (Tourist tax)
+         Beds:     1 king
+         Cancel:   495.00 at any time
+         Buys:     a room that may differ, for 125.00 more than choice 1
+         Gives up: cheaper cancellation at any time
 
     Couldn't be compared
       Atlas a5: it has an amount in USD
 
 To run it by itself, set `ATLAS_URL`, `ATLAS_TOKEN`, `BOREALIS_URL` and `BOREALIS_TOKEN`. The URLs
 have to be https, or on this machine. SUPPLIERS.md describes the two APIs, which are this project's own.
-The other options are `--adults` (2), `--currency` (EUR) and `--deadline` (30s). Repeat `--child AGE`
-for each child.
+The other options are `--adults` (2), `--currency` (EUR), `--deadline` (30s) and `--rooms` (see below).
+Repeat `--child AGE` for each child.
 
 | Exit code | Meaning |
 |-|-|
 | 0 | Both suppliers finished |
 | 3 | One or both didn't, so the list may be incomplete |
 | 1 | Neither finished, and there are no offers |
-| 2 | An option or a setting is wrong |
+| 2 | An option, a setting or the room list is wrong |
 
 If a supplier failed, or something was going wrong with it when the deadline passed, its choices are
 marked `unconfirmed`. They may be gone, so they hide none of the other supplier's offers.
+
+## Saying which rooms are the same
+
+Choices 3 and 4 above are one room, but no vocabulary could tell. `--rooms FILE` reads your own list,
+with an entry for each room. This is demo/rooms.json:
+
+    [
+      {"hotel": "H100", "room": "Sea Loft", "atlas": ["Loft with Sea View"], "borealis": ["Ocean Loft"]}
+    ]
+
+`hotel` is the hotel's exact code, and `room` is your name for the room. Either supplier's names may be
+left out. Names are compared whole, in lower case, trimmed, with each run of spaces as one.
+
+    $ python3 demo/suppliers.py tmp/main Lisbon --check-in 2035-06-10 --check-out 2035-06-13 --child 8 --rooms demo/rooms.json
+    Lisbon, 2035-06-10 to 2035-06-13, for 2 adults and 1 child aged 8
+    Atlas finished.
+    Borealis finished.
+    Worth a look: 4 of 7 offers.
+
+    Casa Alfama (H200)
+      1. EUR 278.40  STD  [Atlas a4]
+         Pay:      254.40 at booking, 24.00 at the hotel (city tax)
+         Beds:     "Double or twin" (unclear, so this room wasn't compared)
+         Cancel:   254.40 at any time
+
+    Hotel Miramar (H100)
+      1. EUR 394.00  Deluxe Room with Sea View  [Borealis b1]
+         Pay:      370.00 at booking, 24.00 at the hotel (Tourist tax)
+         Beds:     1 king
+         Cancel:   370.00 at any time
+      2. EUR 453.30  DLX KNG OCEAN VW  [Atlas a3]
+         Pay:      429.30 at booking, 24.00 at the hotel (city tax)
+         Beds:     1 king
+         Includes: breakfast
+         Cancel:   free, then 125.00 from 2035-06-08 17:00 UTC
+         Buys:     breakfast, cheaper cancellation at any time, for 59.30 more than choice 1
+      3. EUR 501.00  Sea Loft  [Atlas a6]
+         Sold as:  LOFT WITH SEA VIEW
+         Pay:      477.00 at booking, 24.00 at the hotel (city tax)
+         Beds:     1 king
+         Cancel:   477.00 at any time
+         Buys:     a room that may differ, for 107.00 more than choice 1
+         Gives up: cheaper cancellation at any time
+
+    Couldn't be compared
+      Atlas a5: it has an amount in USD
+
+    Not in the room list
+      H100 Atlas: "dlx kng ocean vw"
+      H100 Borealis: "deluxe room with sea view"
+
+**The list is trusted.** If one entry has two rooms that really differ, and their beds are the same, an
+offer for one can hide an offer for the other.
+
+- Two listed offers are for the same room just if one entry lists both and their beds are the same.
+- A listed offer and an unlisted one never are, and an unclear room is never listed.
+- "Not in the room list" names the clear rooms that are on offer but unlisted, at the hotels that your
+  list mentions. It doesn't affect the exit code.
+- A list is refused if it can't be read, isn't of this form, has an unknown field or a blank code or name,
+  or has two entries for one hotel that share your name, or a name under the same supplier.
 
 ## Limits
 
@@ -65,8 +137,9 @@ The proofs begin once a reply's JSON and wording have been read, and end before 
 They're about calls that return, so they don't rule out a panic or a hang.
 
 **The choices**
-- An offer is dropped only for a kept one with the same hotel, beds, room features and terms (such as
-  "no window") that costs no more, includes no less, and is no costlier to cancel from now on.
+- An offer is dropped only for a kept one with the same hotel, beds, room and terms (such as "no window")
+  that costs no more, includes no less, and is no costlier to cancel from now on. The room is the same if
+  both are listed under one name of yours, or if neither is listed and they have the same features.
 - An offer is never dropped for the other supplier's unconfirmed one. A supplier counts as unconfirmed
   just if its search ended with a refusal, or with a trouble at the deadline.
 - No choice is at least as good as another in all those ways, unless it's unconfirmed and the other is
@@ -75,6 +148,12 @@ They're about calls that return, so they don't rule out a panic or a hang.
   cheapest first.
 - A room that was found unclear is never dropped, and never causes another to be. One with a blank name
   is always found unclear.
+
+**The room list,** given which entry has an offer's hotel, supplier and name, which is only tested
+- Offers that two different entries list never hide each other. Nor do a listed and an unlisted one.
+- An offer gets your name for its room just if it's clear and an entry has it. The list changes nothing
+  else about an offer, so it can't match other beds or make a room clear.
+- The offers at a hotel that the list doesn't mention reach the comparison unchanged.
 
 **The total,** given the room's price, the children's rates and the charges that were read
 - It's exactly the room, one rate for each child and each charge due at booking or at the hotel, with
@@ -96,7 +175,10 @@ They're about calls that return, so they don't rule out a panic or a hang.
   for each supplier, in three currencies, and Atlas's in three time zones.
 - What the words for beds and rooms mean. Drawn rooms that differ in one way never match, the same room
   in known words does, and a name that lists beds that the room lacks makes it unclear. So does a list
-  of beds with a comma and a missing number.
+  of beds with a comma and a missing number. A name is judged without a part that only repeats its beds.
+- Reading the room list, which lists are refused, which spellings are one name, and "Not in the room
+  list", against a plain model on drawn lists. On drawn offers, a hotel that the list doesn't mention is
+  printed exactly as it is without the list.
 - Splitting a reply into its changes or rates, with drawn repeats, reused numbers, gaps, stale lists and
   bad entries, and the limit of 100 cancellation rules.
 - That the other supplier's choices are exactly those that it would have had without a broken one, even
@@ -107,4 +189,4 @@ They're about calls that return, so they don't rule out a panic or a hang.
   buys, and the printed text, including the Status line and the warning that the list may be incomplete.
 - Size. 200,000 offers at 1,000 hotels take about 5 s of processor time and 400 MB. Time grows with the
   square of one hotel's choices: 2,000 take 0.2 s, and 20,000 take 15 s. With 100 penalties each, 1,000
-  can take 8 s, and 2,000 can take 32 s.
+  can take 8 s, and 2,000 can take 32 s. A list of 50,000 rooms adds about 0.1 s.

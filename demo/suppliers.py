@@ -100,6 +100,7 @@ CHANGES = [
         atlas_offer("a3", "DLX KNG OCEAN VW", "King", "BB", 120, FLEXIBLE),
         atlas_offer("a4", "STD", "Double or twin", "RO", 70, NO_REFUND, hotel=("H200", "Casa Alfama")),
         atlas_offer("a5", "JR STE", "King", "RO", 190, FLEXIBLE, currency="USD"),
+        atlas_offer("a6", "LOFT WITH SEA VIEW", "King", "RO", 140, NO_REFUND),
     ],
     [
         {"type": "withdrawal", "id": "a1"},
@@ -113,6 +114,7 @@ RATES = [
     borealis_rate("b2", *SEA_VIEW, "Breakfast included", 40900, {
         "type": "schedule", "penalties": [{"from": "2035-06-07T00:00:00+01:00", "cents": 15000}],
     }),
+    borealis_rate("b3", "Ocean Loft", "1 king bed", "Room only", 45000, {"type": "nonRefundable"}),
 ]
 LISTS = [[], [{"code": "H100", "name": "Hotel Miramar", "rates": RATES}]]
 
