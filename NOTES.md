@@ -1,7 +1,11 @@
 # Notes
 
 ## Open questions about the spec
-None.
+- May a non-refundable offer hide one that loses less if it's canceled? Say that one is 300.00, all at
+  booking, and the same room is 310.00, with 286.00 at booking and the rest at the hotel. Counting them as
+  alike to cancel would drop the second, though canceling it costs 14.00 less. That breaks rule 1 and
+  SPEC.md, which "Non-refundable is non-refundable" doesn't name. So the second is still shown, and since
+  it buys nothing else, it still buys "cheaper cancellation". To drop it, rule 1 would have to change.
 
 ## What must always hold
 1. I never lose an offer unless I'm shown one for the same room in the same hotel that costs no more,
@@ -17,6 +21,9 @@ None.
 8. Offers that my room list puts in different rooms never hide each other.
 9. No list makes a room the same as one with other beds, or an unclear room the same as any.
 10. A hotel that my list doesn't mention is shown exactly as it is without the list.
+11. I'm never warned that a choice gives up cheaper cancellation just because it's the dearer of two
+    non-refundable offers.
+12. A choice is called non-refundable just when canceling would lose exactly what I paid at booking.
 
 ## Other rules
 - A hotel is recognized by the code that both suppliers share, and never by its name.
@@ -63,7 +70,13 @@ None.
   cent, or above a trillion cents, can't be priced.
 - Canceling is free before a policy's first rule, and then the rule that began last applies, or the
   costlier of two that begin together. A rule from booking begins before any deadline, even a past one.
-  Penalties are compared as amounts, from when the polling ends.
+  Penalties are compared from when the polling ends. In deciding what to drop, they're always amounts.
+- An offer is non-refundable while canceling costs exactly what's paid at booking, and that's more than
+  nothing, however the supplier put it. The Cancel line has "non-refundable" in place of that amount, and
+  no "at any time" after it.
+- Under "Buys" and "Gives up", neither offer has cheaper cancellation while both are non-refundable, and
+  at other times their penalties are compared as amounts. The one exception is "Buys" for a choice that
+  would then buy nothing, which has the times when its penalty is the smaller amount.
 - A hotel's deadline that a clock change skips or repeats is taken at its earlier reading.
 - An Atlas change counts even if earlier ones are missing, though Atlas hasn't finished until they come.
   If it has a number and an id but can't otherwise be read, its offer couldn't be compared.
