@@ -18,13 +18,13 @@ Build it with `stet build`. This runs it against two pretend suppliers on your o
       1. EUR 278.40  STD  [Atlas a4]
          Pay:      254.40 at booking, 24.00 at the hotel (city tax)
          Beds:     "Double or twin" (unclear, so this room wasn't compared)
-         Cancel:   254.40 at any time
+         Cancel:   non-refundable
 
     Hotel Miramar (H100)
       1. EUR 394.00  Deluxe Room with Sea View  [Borealis b1]
          Pay:      370.00 at booking, 24.00 at the hotel (Tourist tax)
          Beds:     1 king
-         Cancel:   370.00 at any time
+         Cancel:   non-refundable
       2. EUR 453.30  DLX KNG OCEAN VW  [Atlas a3]
          Pay:      429.30 at booking, 24.00 at the hotel (city tax)
          Beds:     1 king
@@ -34,13 +34,13 @@ Build it with `stet build`. This runs it against two pretend suppliers on your o
       3. EUR 501.00  LOFT WITH SEA VIEW  [Atlas a6]
          Pay:      477.00 at booking, 24.00 at the hotel (city tax)
          Beds:     1 king
-         Cancel:   477.00 at any time
+         Cancel:   non-refundable
          Buys:     a room that may differ, for 107.00 more than choice 1
          Gives up: cheaper cancellation at any time
       4. EUR 519.00  Ocean Loft  [Borealis b3]
          Pay:      495.00 at booking, 24.00 at the hotel (Tourist tax)
          Beds:     1 king
-         Cancel:   495.00 at any time
+         Cancel:   non-refundable
          Buys:     a room that may differ, for 125.00 more than choice 1
          Gives up: cheaper cancellation at any time
 
@@ -84,13 +84,13 @@ left out. Names are compared whole, in lower case, trimmed, with each run of spa
       1. EUR 278.40  STD  [Atlas a4]
          Pay:      254.40 at booking, 24.00 at the hotel (city tax)
          Beds:     "Double or twin" (unclear, so this room wasn't compared)
-         Cancel:   254.40 at any time
+         Cancel:   non-refundable
 
     Hotel Miramar (H100)
       1. EUR 394.00  Deluxe Room with Sea View  [Borealis b1]
          Pay:      370.00 at booking, 24.00 at the hotel (Tourist tax)
          Beds:     1 king
-         Cancel:   370.00 at any time
+         Cancel:   non-refundable
       2. EUR 453.30  DLX KNG OCEAN VW  [Atlas a3]
          Pay:      429.30 at booking, 24.00 at the hotel (city tax)
          Beds:     1 king
@@ -101,7 +101,7 @@ left out. Names are compared whole, in lower case, trimmed, with each run of spa
          Sold as:  LOFT WITH SEA VIEW
          Pay:      477.00 at booking, 24.00 at the hotel (city tax)
          Beds:     1 king
-         Cancel:   477.00 at any time
+         Cancel:   non-refundable
          Buys:     a room that may differ, for 107.00 more than choice 1
          Gives up: cheaper cancellation at any time
 

@@ -98,7 +98,7 @@ const whole_list = """
        Pay:      402.80 at booking, 12.00 at the hotel (city tax)
        Beds:     1 king
        Includes: breakfast, dinner, wifi
-       Cancel:   free, then 100.00 from 2027-03-27 18:00 UTC, then 402.80 from 2027-03-29 17:00 UTC
+       Cancel:   free, then 100.00 from 2027-03-27 18:00 UTC, then non-refundable from 2027-03-29 17:00 UTC
        Buys:     dinner, for 62.80 more than choice 1
        Gives up: cheaper cancellation from 2027-03-29 17:00 UTC
 
@@ -135,7 +135,7 @@ test "a withdrawn offer hides no other, even if every reply has an entry that ca
            Pay:      349.80 at booking, 12.00 at the hotel (city tax)
            Beds:     1 king
            Includes: breakfast, wifi
-           Cancel:   free, then 100.00 from 2027-03-27 18:00 UTC, then 349.80 from 2027-03-29 17:00 UTC
+           Cancel:   free, then 100.00 from 2027-03-27 18:00 UTC, then non-refundable from 2027-03-29 17:00 UTC
            Status:   unconfirmed
            Buys:     a fallback, for 9.80 more than choice 1
            Gives up: cheaper cancellation from 2027-03-29 17:00 UTC
@@ -143,7 +143,7 @@ test "a withdrawn offer hides no other, even if every reply has an entry that ca
            Pay:      402.80 at booking, 12.00 at the hotel (city tax)
            Beds:     1 king
            Includes: breakfast, dinner, wifi
-           Cancel:   free, then 100.00 from 2027-03-27 18:00 UTC, then 402.80 from 2027-03-29 17:00 UTC
+           Cancel:   free, then 100.00 from 2027-03-27 18:00 UTC, then non-refundable from 2027-03-29 17:00 UTC
            Status:   unconfirmed
            Buys:     a fallback, dinner, for 62.80 more than choice 1
            Gives up: cheaper cancellation from 2027-03-29 17:00 UTC
@@ -676,4 +676,29 @@ test "a name may come again in its entry, under the other supplier or at another
     `{"hotel": "H2", "room": "Sea Loft", "borealis": ["Ocean Loft"]}`,
   )
   expect run_with_lofts("H1", my_rooms_and(entry)) == run_with_lofts("H1", my_rooms)
+}
+
+// ## Non-refundable offers
+
+const all_from_booking = `{"penalty": {"percent": 100}}`
+const all_from_june_8 = `{"from": {"days_before": 2, "at": "18:00"}, "penalty": {"percent": 100}}`
+
+// It's 100.00 a night, with one cancellation rule and at most one tax.
+fn strict_a1(rule: Str = all_from_booking, tax: Str = "") -> Text {
+  plain_offer(1, "a1", 100)
+    .replace("[100,0,0]", "[100,100,100]")
+    .replace(`"taxes":[]`, "\"taxes\":[{tax}]")
+    .replace(`"cancellation":[]`, "\"cancellation\":[{rule}]")
+}
+
+test "a penalty is non-refundable only if it's all that's paid at booking, and that's something" {
+  vat = `{"name": "VAT", "percent": 10, "due": "at_booking"}`
+  charge = `{"name": "room", "amount": 300, "per": "stay", "due": "at_hotel"}`
+  (a1, line) = each(
+    (strict_a1(`{"penalty": {"nights": 3}}`, vat), "300.00 at any time"),
+    (strict_a1(tax: vat), "non-refundable"),
+    (strict_a1(tax: charge).replace("[100,100,100]", "[0,0,0]"), "free at any time"),
+    (strict_a1(all_from_june_8), "free, then non-refundable from 2035-06-08 17:00 UTC"),
+  )
+  expect run_finished([a1], [], none).stdout.ends_with("Cancel:   {line}\n")
 }

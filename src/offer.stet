@@ -1,5 +1,6 @@
 // An offer in the one form that both suppliers' are put into, and when one makes another needless.
 import ./cancellation { Policy }
+import ./money { Cents }
 import ./perks { Perk }
 import ./price { Price }
 import ./room { Room }
@@ -32,6 +33,11 @@ pub fn Offer.in_fixed_order(self) -> Offer {
     hotel_charges: @hotel_charges.sorted(),
     policy: Policy { steps: @policy.steps.sorted_by(step => (step.from, step.penalty)) },
   }
+}
+
+// Whether this offer is non-refundable for as long as canceling it costs `penalty`.
+pub fn Offer.is_non_refundable(self, penalty: Cents) -> Bool {
+  penalty > 0 and penalty == @price.at_booking()
 }
 
 // Whether this offer is at least as good as `other` in every respect.

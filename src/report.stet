@@ -3,7 +3,7 @@ import printf
 import time
 import zone
 import ./beds
-import ./money { Currency }
+import ./money { Cents, Currency }
 import ./offer { Offer, Supplier }
 import ./polling { Findings }
 import ./room_list { Alias, RoomList }
@@ -170,12 +170,22 @@ fn bedding(choice: Offer) -> Text {
 }
 
 fn penalties(choice: Offer, currency: Currency, now: Moment) -> Text {
-  steps = choice.policy.schedule(now).map(step => {
-    cost = if step.penalty == 0 { Text("free") } else { money.format(step.penalty, currency) }
+  schedule = choice.policy.schedule(now)
+  steps = schedule.map(step => {
+    cost = penalty_text(choice, step.penalty, currency)
     if step.from == now { cost } else { "{cost} from {utc(step.from)}" }
   })
 
-  if steps is [only] { "{only} at any time" } else { steps.join(", then ") }
+  if schedule is [only] and not choice.is_non_refundable(only.penalty) {
+    "{steps[0]} at any time"
+  } else {
+    steps.join(", then ")
+  }
+}
+
+fn penalty_text(choice: Offer, penalty: Cents, currency: Currency) -> Text {
+  if choice.is_non_refundable(penalty) { return "non-refundable" }
+  if penalty == 0 { "free" } else { money.format(penalty, currency) }
 }
 
 fn tradeoff_lines(found: Tradeoff, currency: Currency) -> List<Text> {

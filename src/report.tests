@@ -37,12 +37,12 @@ test "each choice has its full price, its terms and what it buys" {
          Pay:      100.00 at booking, 12.00 at the hotel (city tax)
          Beds:     1 king
          Includes: wifi
-         Cancel:   100.00 at any time
+         Cancel:   non-refundable
       2. EUR 112.00  Classic  [Atlas vague]
          Pay:      100.00 at booking, 12.00 at the hotel (city tax)
          Beds:     "double or twin" (unclear, so this room wasn't compared)
          Includes: wifi
-         Cancel:   100.00 at any time
+         Cancel:   non-refundable
          Buys:     a room that may differ, for the same price as choice 1
       3. EUR 130.50  Deluxe  [Atlas flex]
          Pay:      130.50 at booking
@@ -118,6 +118,51 @@ test "a time shows its seconds only if it has some, and may be at either end of 
   expect utc(moment("2027-03-09T23:59:59+01:00")) == "2027-03-09 22:59:59 UTC"
   expect utc(moment("9999-12-31T23:59:00Z")) == "9999-12-31 23:59 UTC"
   expect utc(moment("0001-01-01T00:00:00Z")) == "0001-01-01 00:00 UTC"
+}
+
+// ## The Cancel line
+
+test "a penalty can stop being the whole payment, and the hotel's charges are no part of that" {
+  falling = Offer {
+    ..king("a", 0),
+    price: Price { total: 324_00, at_hotel: 24_00 },
+    policy: policy([(0, 300_00), (5, 324_00), (9, 0)]),
+  }
+
+  expect penalties(falling, "EUR", day(1))
+    == "non-refundable, then 324.00 from 2027-03-06 00:00 UTC, then free from 2027-03-10 00:00 UTC"
+}
+
+// `costs` has the penalty on each of days 0 to 3.
+test "a choice is called non-refundable on just the days when canceling loses what was paid" (
+  paid: Few,
+  at_hotel: Few,
+  costs: [Few; 4],
+  today: Few,
+) {
+  choice = Offer {
+    ..king("a", 0),
+    price: Price { total: paid + at_hotel, at_hotel },
+    policy: policy([3, 1, 0, 2].map(number => (number, Cents(costs[number])))),
+  }
+
+  line = penalties(choice, "EUR", day(today))
+  expect line != "non-refundable at any time"
+
+  parts = line.trim_suffix(" at any time").split_text(", then ").list()
+  var said = parts[0]
+  for number in today..4 {
+    suffix = " from {utc(day(number))}"
+    if parts.first_where(part => part.ends_with(suffix)) is some(part) {
+      said = part.trim_suffix(suffix)
+    }
+
+    expect said == match costs[number] {
+      0 => Text("free")
+      cost if cost == paid => Text("non-refundable")
+      cost => "0.0{cost}"
+    }
+  }
 }
 
 // ## Meals and extras, from a supplier's words to the report
