@@ -36,13 +36,11 @@ Build it with `stet build`. This runs it against two pretend suppliers on your o
          Beds:     1 king
          Cancel:   non-refundable
          Buys:     a room that may differ, for 107.00 more than choice 1
-         Gives up: cheaper cancellation at any time
       4. EUR 519.00  Ocean Loft  [Borealis b3]
          Pay:      495.00 at booking, 24.00 at the hotel (Tourist tax)
          Beds:     1 king
          Cancel:   non-refundable
          Buys:     a room that may differ, for 125.00 more than choice 1
-         Gives up: cheaper cancellation at any time
 
     Couldn't be compared
       Atlas a5: it has an amount in USD
@@ -61,6 +59,11 @@ Repeat `--child AGE` for each child.
 
 If a supplier failed, or something was going wrong with it when the deadline passed, its choices are
 marked `unconfirmed`. They may be gone, so they hide none of the other supplier's offers.
+
+An offer is `non-refundable` while canceling costs exactly what's paid at booking, and that's more than
+nothing. While two offers both are, neither buys or gives up cheaper cancellation. There's one exception.
+A dearer offer that takes less at booking loses less if it's canceled, so it isn't dropped, and if it buys
+nothing else, it's said to buy cheaper cancellation.
 
 ## Saying which rooms are the same
 
@@ -103,7 +106,6 @@ left out. Names are compared whole, in lower case, trimmed, with each run of spa
          Beds:     1 king
          Cancel:   non-refundable
          Buys:     a room that may differ, for 107.00 more than choice 1
-         Gives up: cheaper cancellation at any time
 
     Couldn't be compared
       Atlas a5: it has an amount in USD

@@ -702,3 +702,105 @@ test "a penalty is non-refundable only if it's all that's paid at booking, and t
   )
   expect run_finished([a1], [], none).stdout.ends_with("Cancel:   {line}\n")
 }
+
+fn strict_b1(euros: Int, meals: Str = "Room only") -> Text {
+  named_rate("b1", "Standard", euros)
+    .replace("Room only", meals)
+    .replace(`"schedule", "penalties": []`, `"nonRefundable"`)
+}
+
+// Each penalty is a date, when it begins at 17:00 UTC, and its cents.
+fn scheduled_b1(euros: Int, meals: Str, penalties: [(Str, Int)]) -> Text {
+  entries =
+    penalties.map(((date, cents)) => "\{\"from\": \"{date}T17:00:00Z\", \"cents\": {cents}\}")
+  named_rate("b1", "Standard", euros)
+    .replace("Room only", meals)
+    .replace(`"penalties": []`, "\"penalties\": [{entries.join(", ")}]")
+}
+
+const city_tax = `{"name": "city tax", "amount": 24, "per": "stay", "due": "at_hotel"}`
+
+fn with_city_tax(rate: Str) -> Text {
+  fee = `{"label": "city tax", "price": {"cents": 2400, "currency": "EUR"}, "basis": "perStay", "payAtProperty": true}`
+  rate.replace(`"fees": []`, "\"fees\": [{fee}]")
+}
+
+test "the dearer of two non-refundable offers gives up nothing, however the suppliers put it" {
+  a1 = strict_a1(
+    each(all_from_booking, `{"penalty": {"nights": 3}}`, `{"penalty": {"amount": 300.00}}`)
+  )
+  rate = each(strict_b1(372, "Breakfast"), scheduled_b1(372, "Breakfast", [("2020-01-01", 372_00)]))
+  run = run_finished([a1], [rate], none)
+  expect run.exit_code == 0 and run.stdout.cut_text("(H1)\n").1 == """
+      1. EUR 300.00  Standard  [Atlas a1]
+         Pay:      300.00 at booking
+         Beds:     1 king
+         Cancel:   non-refundable
+      2. EUR 372.00  Standard  [Borealis b1]
+         Pay:      372.00 at booking
+         Beds:     1 king
+         Includes: breakfast
+         Cancel:   non-refundable
+         Buys:     breakfast, for 72.00 more than choice 1
+
+    """
+  expect choices(run_finished([a1], [rate.replace("Breakfast", "Room only")], none)) == ["Atlas a1"]
+}
+
+test "offers with a tax that's due at the hotel are still non-refundable" {
+  deluxe = with_city_tax(strict_b1(420)).replace("Standard", "Deluxe")
+  text = run_finished([strict_a1(tax: city_tax)], [deluxe], none).stdout
+  expect text.count("Cancel:   non-refundable\n") == 2
+  expect text.ends_with("Buys:     a different room, for 120.00 more than choice 1\n")
+}
+
+test "what's bought ends when both offers are non-refundable" {
+  rate = scheduled_b1(336, "Room only", [("2035-06-05", 100_00), ("2035-06-08", 336_00)])
+  expect run_finished([strict_a1()], [rate], none).stdout.ends_with("""
+    Cancel:   free, then 100.00 from 2035-06-05 17:00 UTC, then non-refundable from 2035-06-08 17:00 UTC
+         Buys:     cheaper cancellation until 2035-06-08 17:00 UTC, for 36.00 more than choice 1
+
+    """)
+}
+
+test "what's given up ends when both offers are non-refundable" {
+  text = run_finished([strict_a1(all_from_june_8)], [strict_b1(372, "Breakfast")], none).stdout
+  expect text.contains("Cancel:   free, then non-refundable from 2035-06-08 17:00 UTC\n  2. ")
+  expect text.ends_with("""
+    Buys:     breakfast, for 72.00 more than choice 1
+         Gives up: cheaper cancellation until 2035-06-08 17:00 UTC
+
+    """)
+}
+
+test "a penalty that's a cent off what's paid is shown and compared as an amount" {
+  (cents, amount) = each((371_99, "371.99"), (372_01, "372.01"))
+  rate = scheduled_b1(372, "Breakfast", [("2020-01-01", cents)])
+  expect run_finished([strict_a1()], [rate], none).stdout.ends_with("""
+    Cancel:   {amount} at any time
+         Buys:     breakfast, for 72.00 more than choice 1
+         Gives up: cheaper cancellation at any time
+
+    """)
+}
+
+test "a non-refundable fallback for a non-refundable offer gives up nothing" {
+  run = run_script([news(false, [strict_a1()]), gone()], [snapshot("complete", [strict_b1(330)])])
+  expect run.exit_code == 3 and run.stdout.count("Cancel:   non-refundable\n") == 2
+  expect run.stdout.ends_with("Buys:     a fallback, for 30.00 more than choice 1\n")
+}
+
+// Canceling b1 loses 286.00, and canceling a1 loses 300.00, so rule 1 in NOTES.md keeps b1.
+test "a dearer non-refundable offer that loses less is kept, which is said only if that's all it buys" {
+  (meals, gain) =
+    each(("Room only", "cheaper cancellation at any time"), ("Breakfast", "breakfast"))
+  run = run_finished([strict_a1()], [with_city_tax(strict_b1(286, meals))], none)
+  expect choices(run) == ["Atlas a1", "Borealis b1"]
+  expect run.stdout.count("Cancel:   non-refundable\n") == 2
+  expect run.stdout.ends_with("Buys:     {gain}, for 10.00 more than choice 1\n")
+}
+
+test "of two non-refundable offers with the same total, the one that loses less is shown" {
+  run = run_finished([strict_a1()], [with_city_tax(strict_b1(276))], none)
+  expect choices(run) == ["Borealis b1"]
+}

@@ -1,5 +1,4 @@
 // Works out what a dearer choice buys, and what it gives up.
-import ./cancellation { Policy }
 import ./offer { Offer, Supplier }
 import ./perks { Perk }
 
@@ -17,6 +16,9 @@ pub type Advantage =
 // With no `from` it has already begun, and with no `until` it never ends.
 pub data Period { from: Moment?, until: Moment? }
 
+// How two offers compare while both are non-refundable.
+type NonRefundables = alike | by_amount
+
 // A choice is measured against the cheapest one for the same room, or if it's that one itself,
 // against the cheapest in the hotel. `cheaper` has the hotel's choices before it, cheapest first.
 pub fn of(choice: Offer, cheaper: [Offer], unconfirmed: [Supplier], now: Moment) -> Tradeoff? {
@@ -24,13 +26,19 @@ pub fn of(choice: Offer, cheaper: [Offer], unconfirmed: [Supplier], now: Moment)
   base = cheaper.find_where(each => each.room.is_same_as(choice.room)) else 0
   rival = cheaper[base]
 
+  var gains = fallback(choice, rival, unconfirmed)
+    + room_change(choice, rival)
+    + caveat_change(choice, rival)
+    + advantages(choice, rival, now)
+
+  // A non-refundable choice that takes less at booking loses less, so it's never dropped for its
+  // rival. If that's the only reason that it's shown, the traveler has to be told.
+  if gains.is_empty() { gains = cheaper_cancellation(choice, rival, :by_amount, now) }
+
   Tradeoff {
     base,
     extra_cost: choice.price.total - rival.price.total,
-    gains: fallback(choice, rival, unconfirmed)
-      + room_change(choice, rival)
-      + caveat_change(choice, rival)
-      + advantages(choice, rival, now),
+    gains,
     losses: advantages(rival, choice, now),
   }
 }
@@ -52,15 +60,24 @@ fn caveat_change(choice: Offer, rival: Offer) -> List<Advantage> {
 
 fn advantages(offer: Offer, rival: Offer, now: Moment) -> List<Advantage> {
   offer.perks.filter(perk => not rival.perks.has(perk)).map(perk => Advantage.perk(perk))
-    + cheaper_periods(offer.policy, rival.policy, now)
-      .map(each => Advantage.cheaper_to_cancel(each))
+    + cheaper_cancellation(offer, rival, :alike, now)
 }
 
-fn cheaper_periods(policy: Policy, rival: Policy, now: Moment) -> List<Period> {
-  changes = (policy.schedule(now) + rival.schedule(now)).map(step => step.from).sorted()
+fn cheaper_cancellation(
+  offer: Offer,
+  rival: Offer,
+  both: NonRefundables,
+  now: Moment,
+) -> List<Advantage> {
+  cheaper_periods(offer, rival, both, now).map(each => Advantage.cheaper_to_cancel(each))
+}
+
+fn cheaper_periods(offer: Offer, rival: Offer, both: NonRefundables, now: Moment) -> List<Period> {
+  changes =
+    (offer.policy.schedule(now) + rival.policy.schedule(now)).map(step => step.from).sorted()
   var periods = List<Period>(), was_cheaper = false
   for moment in changes {
-    is_cheaper = policy.penalty_at(moment) < rival.penalty_at(moment)
+    is_cheaper = is_cheaper_at(offer, rival, both, moment)
     if is_cheaper and not was_cheaper {
       periods.push(Period { from: if moment == now { none } else { moment }, until: none })
     }
@@ -70,4 +87,13 @@ fn cheaper_periods(policy: Policy, rival: Policy, now: Moment) -> List<Period> {
   }
 
   periods
+}
+
+fn is_cheaper_at(offer: Offer, rival: Offer, both: NonRefundables, moment: Moment) -> Bool {
+  (mine, theirs) = (offer.policy.penalty_at(moment), rival.policy.penalty_at(moment))
+  if both is :alike and offer.is_non_refundable(mine) and rival.is_non_refundable(theirs) {
+    return false
+  }
+
+  mine < theirs
 }

@@ -1,4 +1,5 @@
 import ./money { Cents }
+import ./price { Price }
 import ./room { Room }
 import ./samples { day, king, listed, policy }
 import ./shortlist
@@ -16,8 +17,13 @@ test "a choice is measured against the cheapest for the same room" {
     base: 1,
     extra_cost: 30,
     gains: [:perk(:breakfast), :cheaper_to_cancel(Period { from: none, until: day(9) })],
-    losses: [:perk(:wifi), :cheaper_to_cancel(Period { from: day(9), until: none })],
+    losses: [:perk(:wifi)],
   }
+
+  // Short of the whole payment, the larger penalty is something that's given up.
+  nearly_all = Offer { ..flexible, policy: policy([(9, 129)]) }
+  expect of(nearly_all, [twin, plain], [], day(1))?.losses
+    == [:perk(:wifi), :cheaper_to_cancel(Period { from: day(9), until: none })]
 }
 
 test "the first choice of its room is measured against the hotel's cheapest" {
@@ -76,33 +82,78 @@ test "a listed room and an unlisted one may differ, unless their words say that 
 type Small = Int where 0 <= it <= 5
 type SmallSteps = List<(Small, Small)> where it.size <= 100
 
-fn small_policy(steps: [(Small, Small)]) -> Policy {
-  policy(steps.map(((number, cents)) => (Int(number), Cents(cents))))
-}
+// There are few enough values that a penalty is often just what's paid at booking.
+data Sketch { paid: Small, at_hotel: Small, steps: SmallSteps }
 
-test "the periods are just the days when canceling is cheaper" (
-  mine: SmallSteps,
-  theirs: SmallSteps,
-  today: Small,
-) {
-  (first, second) = (small_policy(mine), small_policy(theirs))
-  periods = cheaper_periods(first, second, day(today))
-  for number in today..7 {
-    moment = day(number)
-    expect periods.any(each => (each.from else day(0)) <= moment < (each.until else day(99)))
-      == (first.penalty_at(moment) < second.penalty_at(moment))
+fn Sketch.offer(self) -> Offer {
+  Offer {
+    ..king("a", 0),
+    price: Price { total: @paid + @at_hotel, at_hotel: @at_hotel },
+    policy: policy(@steps.map(((number, cents)) => (Int(number), Cents(cents)))),
   }
 }
 
+fn Sketch.cost_on(self, number: Int) -> Int {
+  (_, cents) = @steps.filter(((from, _)) => from <= number).max() else return 0
+  cents
+}
+
+fn Sketch.loses_all_on(self, number: Int) -> Bool { @paid != 0 and @cost_on(number) == @paid }
+
+// The days from `today` to day 6 that these say are cheaper to cancel on.
+fn cheaper_days(listed: [Advantage], today: Int) -> List<Int> {
+  days_from(today).filter(number => listed.any(found => {
+    found is :cheaper_to_cancel(period)
+      and (period.from else day(0)) <= day(number) < (period.until else day(99))
+  }))
+}
+
+fn days_from(today: Int) -> List<Int> { List.filled_by(7 - today, count => today + count) }
+
+test "the periods are just the days when canceling is cheaper, and not both are non-refundable" (
+  mine: Sketch,
+  theirs: Sketch,
+  today: Small,
+) {
+  for_less = days_from(today).filter(number => mine.cost_on(number) < theirs.cost_on(number))
+  expected =
+    for_less.filter(number => not mine.loses_all_on(number) or not theirs.loses_all_on(number))
+
+  // What's given up never has the exception that what's bought has.
+  expect of(theirs.offer(), [mine.offer()], [], day(today)) is some(reversed)
+    and cheaper_days(reversed.losses, today) == expected
+
+  has_wifi = each(false, true)
+  choice = Offer { ..mine.offer(), perks: if has_wifi { [:wifi] } else { [] } }
+  expect of(choice, [theirs.offer()], [], day(today)) is some(found)
+    and cheaper_days(found.gains, today)
+      == if has_wifi or not expected.is_empty() { expected } else { for_less }
+}
+
+test "a period begins again when an offer stops being non-refundable" {
+  cheap = Offer { ..king("cheap", 100), policy: policy([(3, 100)]) }
+  dear = Offer { ..king("dear", 130), policy: policy([(0, 130), (5, 120), (7, 130)]) }
+  expect of(dear, [cheap], [], day(1))?.losses == [
+    :cheaper_to_cancel(Period { from: none, until: day(3) }),
+    :cheaper_to_cancel(Period { from: day(5), until: day(7) }),
+  ]
+}
+
 test "paying more for a listed choice always buys something" (
-  drafts: List<(Supplier, Small, Bool, SmallSteps)>,
+  drafts: List<(Supplier, Bool, Sketch)>,
   unconfirmed: List<Supplier>,
 ) {
-  offers = drafts.map(((supplier, total, has_wifi, steps)) => Offer {
-    ..king("a", total),
+  all_strict = drafts.map(
+    ((supplier, has_wifi, sketch)) => (
+      supplier,
+      has_wifi,
+      Sketch { ..sketch, steps: [(0, sketch.paid)] },
+    )
+  )
+  offers = each(drafts, all_strict).map(((supplier, has_wifi, sketch)) => Offer {
+    ..sketch.offer(),
     supplier,
     perks: if has_wifi { [:wifi] } else { [] },
-    policy: small_policy(steps),
   })
 
   for choices in shortlist.by_hotel(offers, unconfirmed, day(1)) {
