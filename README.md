@@ -140,8 +140,9 @@ They're about calls that return, so they don't rule out a panic or a hang.
 
 **The choices**
 - An offer is dropped only for a kept one with the same hotel, beds, room and terms (such as "no window")
-  that costs no more, includes no less, and is no costlier to cancel from now on. The room is the same if
-  both are listed under one name of yours, or if neither is listed and they have the same features.
+  that costs no more, includes no less, and is no costlier to cancel from now on. Here penalties are
+  amounts, even if both offers are non-refundable. The room is the same if both are listed under one name
+  of yours, or if neither is listed and they have the same features.
 - An offer is never dropped for the other supplier's unconfirmed one. A supplier counts as unconfirmed
   just if its search ended with a refusal, or with a trouble at the deadline.
 - No choice is at least as good as another in all those ways, unless it's unconfirmed and the other is
@@ -150,6 +151,15 @@ They're about calls that return, so they don't rule out a panic or a hang.
   cheapest first.
 - A room that was found unclear is never dropped, and never causes another to be. One with a blank name
   is always found unclear.
+
+**Cancellation,** given each offer's policy and price, and at every moment from now on
+- A choice gives up cheaper cancellation just while its penalty is above that of the choice that it's
+  measured against, and they aren't both non-refundable.
+- It buys cheaper cancellation only while its penalty is the smaller, and always does then unless both are
+  non-refundable. When it does although both are is only tested.
+- The schedule that the Cancel line is written from has the policy's own penalty. That penalty counts as
+  non-refundable just if it's exactly what's paid at booking, and more than nothing. Putting the schedule
+  into words is only tested, on drawn policies.
 
 **The room list,** given which entry has an offer's hotel, supplier and name, which is only tested
 - Offers that two different entries list never hide each other. Nor do a listed and an unlisted one.
@@ -187,8 +197,9 @@ They're about calls that return, so they don't rule out a panic or a hang.
   in a tie, and that each offer is credited to the supplier that sent it.
 - Retries and the deadline, against fake suppliers that hang, fail, repeat themselves, answer slowly or
   send a reply that takes long to read.
-- What the words for meals, extras and terms mean, which of two equal offers is shown, what paying more
-  buys, and the printed text, including the Status line and the warning that the list may be incomplete.
+- What the words for meals, extras and terms mean, which of two equal offers is shown, which choice
+  another is measured against, what else paying more buys, and the printed text, including the Status line
+  and the warning that the list may be incomplete.
 - Size. 200,000 offers at 1,000 hotels take about 5 s of processor time and 400 MB. Time grows with the
   square of one hotel's choices: 2,000 take 0.2 s, and 20,000 take 15 s. With 100 penalties each, 1,000
   can take 8 s, and 2,000 can take 32 s. A list of 50,000 rooms adds about 0.1 s.

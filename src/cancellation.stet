@@ -77,12 +77,30 @@ pub fn Policy.is_never_costlier(self, other: Policy, now: Moment) -> Bool {
 
 // The penalty now, and then each later change to it, in order.
 pub fn Policy.schedule(self, now: Moment) -> List<Step> {
+  claim result.size > 0 and result[0].from == now and every step in result { step.from >= now }
+  claim every i in 1..result.size { result[i - 1].from < result[i].from }
+
+  // Whoever reads the schedule gets the policy's own penalty, at any moment from now on.
+  claim agrees_with(result, self, now)
+
   var changes: List<Step> = [Step { from: now, penalty: @penalty_at(now) }]
   for from in @steps.map(step => step.from).filter(from => from > now).sorted() {
     changes.push(Step { from, penalty: @penalty_at(from) })
   }
 
+  spec every_change = changes
+  proof repeats_say_nothing(every_change, self)
   changes.dedup_by(step => step.penalty)
+
+  prove every moment: Moment {
+    if moment >= now { in_force(changes, moment)?.penalty == penalty(self, moment) }
+  } by {
+    spec since = last_change(@steps, now, moment)
+    prove any step in every_change { step.from == since }
+    unchanged_between(@steps, since, moment)
+    unchanged_between(changes, since, moment)
+  }
+
   changes
 }
 
@@ -96,6 +114,14 @@ pub spec fn never_costlier(policy: Policy, other: Policy, now: Moment) -> Bool {
 
 pub spec fn penalty(policy: Policy, moment: Moment) -> Int {
   in_force(policy.steps, moment)?.penalty else 0
+}
+
+pub spec fn agrees_with(schedule: [Step], policy: Policy, now: Moment) -> Bool {
+  every moment: Moment {
+    if moment >= now {
+      in_force(schedule, moment)?.penalty == penalty(policy, moment)
+    }
+  }
 }
 
 spec fn in_force(steps: [Step], moment: Moment) -> Step? {
@@ -126,9 +152,30 @@ spec fn last_change(steps: [Step], start: Moment, end: Moment) -> Moment {
   if before < last.from <= end { last.from } else { before }
 }
 
-proof fn unchanged_between(steps: [Step], start: Moment, end: Moment) {
+pub proof fn unchanged_between(steps: [Step], start: Moment, end: Moment) {
   require start <= end, every step in steps { step.from <= start or step.from > end }
   claim in_force(steps, start) == in_force(steps, end)
 
   if steps.size > 0 { unchanged_between(steps[..steps.size - 1], start, end) }
+}
+
+// A step that repeats the penalty before it can be left out.
+proof fn repeats_say_nothing(steps: [Step], policy: Policy) {
+  spec kept = steps.deduped_by(step => step.penalty)
+
+  require every j in 0..steps.size {
+    every i in 0..j { steps[i].from <= steps[j].from }
+  }
+
+  require every step in steps { step.penalty == penalty(policy, step.from) }
+
+  claim every step in kept { steps.has(step) }
+  claim every step in steps { in_force(kept, step.from)?.penalty == step.penalty }
+  claim if steps.last() is some(last) {
+    every moment: Moment {
+      if moment >= last.from { in_force(kept, moment)?.penalty == last.penalty }
+    }
+  }
+
+  if steps.size > 0 { repeats_say_nothing(steps[..steps.size - 1], policy) }
 }

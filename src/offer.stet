@@ -37,6 +37,10 @@ pub fn Offer.in_fixed_order(self) -> Offer {
 
 // Whether this offer is non-refundable for as long as canceling it costs `penalty`.
 pub fn Offer.is_non_refundable(self, penalty: Cents) -> Bool {
+  claim every moment: Moment {
+    if penalty == cancellation.penalty(@policy, moment) { result == loses_all_paid(self, moment) }
+  }
+
   penalty > 0 and penalty == @price.at_booking()
 }
 
@@ -80,6 +84,12 @@ pub spec fn is_as_good(offer: Offer, other: Offer, now: Moment) -> Bool {
     and (every perk in other.perks { offer.perks.has(perk) })
     and offer.caveats == other.caveats
     and cancellation.never_costlier(offer.policy, other.policy, now)
+}
+
+// What "non-refundable" means, for claims.
+pub spec fn loses_all_paid(offer: Offer, moment: Moment) -> Bool {
+  paid = offer.price.total - offer.price.at_hotel
+  paid > 0 and cancellation.penalty(offer.policy, moment) == paid
 }
 
 spec fn is_same_room(one: Room, another: Room) -> Bool {
