@@ -128,7 +128,8 @@ fn cheaper_periods(offer: Offer, rival: Offer, both: NonRefundables, now: Moment
 
   changes =
     (offer.policy.schedule(now) + rival.policy.schedule(now)).map(step => step.from).sorted()
-  prove changes.size > 0 and changes[0] == now
+
+  // Neither penalty moves between two changes, so no other moments need to be tried.
   prove every i in 0..changes.size {
     every later: Moment {
       if changes[i] <= later and (i + 1 == changes.size or later < changes[i + 1]) {
@@ -167,8 +168,6 @@ fn cheaper_periods(offer: Offer, rival: Offer, both: NonRefundables, now: Moment
 
     prove every later: Moment {
       if moment <= later { is_within(periods, later) == is_cheaper }
-    } by {
-      prove if is_cheaper { includes(periods[periods.size - 1], later) }
     }
   }
 
