@@ -135,18 +135,20 @@ offer for one can hide an offer for the other.
 
 ## What's proved
 
-The proofs begin once a reply's JSON and wording have been read, and end before anything is printed.
-They're about calls that return, so they don't rule out a panic or a hang.
+The proofs begin once a reply's JSON and wording have been read, and end before anything is printed. So
+they can't tell if a room's name, its beds or its extras were misread (REVIEWS.md has cases), or if the
+output or the exit code isn't what was worked out. Nor do they rule out a panic or a hang.
 
 **The choices**
 - An offer is dropped only for a kept one with the same hotel, beds, room and terms (such as "no window")
   that costs no more, includes no less, and is no costlier to cancel from now on. Here penalties are
   amounts, even if both offers are non-refundable. The room is the same if both are listed under one name
   of yours, or if neither is listed and they have the same features.
-- An offer is never dropped for the other supplier's unconfirmed one. A supplier counts as unconfirmed
-  just if its search ended with a refusal, or with a trouble at the deadline.
-- No choice is at least as good as another in all those ways, unless it's unconfirmed and the other is
-  the other supplier's.
+- No choice is at least as good as another in all those ways, unless it's unconfirmed and the two are from
+  different suppliers.
+- An offer is never dropped for the other supplier's unconfirmed one. A supplier is unconfirmed just if its
+  search was found to have failed, or to be in trouble at the deadline. Noticing that is only tested, and a
+  call that hangs isn't noticed until its time is up, which takes at least 10 s.
 - Each hotel code has just one list, with no other hotel's offers in it. Hotels and their choices are
   cheapest first.
 - A room that was found unclear is never dropped, and never causes another to be. One with a blank name
@@ -155,13 +157,12 @@ They're about calls that return, so they don't rule out a panic or a hang.
 **Cancellation,** given each offer's policy and price, and at every moment from now on
 - A choice gives up cheaper cancellation just while its penalty is above that of the choice that it's
   measured against, and they aren't both non-refundable.
-- It buys cheaper cancellation only while its penalty is the smaller, and always does then unless both are
-  non-refundable. When it does although both are is only tested.
-- The schedule that the Cancel line is written from has the policy's own penalty. That penalty counts as
-  non-refundable just if it's exactly what's paid at booking, and more than nothing. Putting the schedule
-  into words is only tested, on drawn policies.
+- It buys cheaper cancellation only while its penalty is the smaller. Such a saving is always listed, unless
+  both are non-refundable. Whether it's listed then is only tested.
+- The penalties worked out for the Cancel line are the policy's own. One counts as non-refundable just if
+  it's exactly what's paid at booking, and more than nothing. Putting them into words is only tested.
 
-**The room list,** given which entry has an offer's hotel, supplier and name, which is only tested
+**The room list,** given which entry matches each offer. Finding that entry is only tested.
 - Offers that two different entries list never hide each other. Nor do a listed and an unlisted one.
 - An offer gets your name for its room just if it's clear and an entry has it. The list changes nothing
   else about an offer, so it can't match other beds or make a room clear.
@@ -173,13 +174,13 @@ They're about calls that return, so they don't rule out a panic or a hang.
 - There's no total if a child has no rate or several. Otherwise there is one, up to a trillion cents.
 
 **Replaced and withdrawn offers,** however the polling goes and ends
-- Each Atlas offer stands as the highest-numbered change that was read for it left it. It's set
-  aside instead just if two with that number disagree. What counts as disagreeing is only tested.
+- Of the changes that were read for an Atlas offer, the one with the highest number counts. If two with
+  that number disagree, the offer is set aside instead. What counts as disagreeing is only tested.
 - Borealis's offers all come from one list, and no list that was read had a higher revision.
-- The offers that are compared are all of those that could be priced, and no others.
-- A supplier counts as finished only if its last reply said so and no entry of it was reported as left
-  out, with no change missing and no newer list seen. A search exits with 0 only if both finished.
-  That a sound supplier does get to finish is only tested.
+- Every current offer that could be priced is compared, and no other is.
+- A supplier counts as finished only if its last reply said so, nothing in that reply was found unreadable
+  and skipped, no change is missing and no newer list was seen. The exit code is worked out as 0 only if
+  both finished. That a sound supplier does get to finish is only tested.
 
 ## What's only tested
 
