@@ -67,3 +67,67 @@ I saw each of these. They follow the written rules or aren't covered by them, bu
 Two gaps that the owner has already accepted are as README.md says. A restriction in unknown words, such
 as "Windowless", counts as a benefit and hides the offer without it. And 1,000 choices with 100 penalties
 each take 8 s after the polling.
+
+## 2027-01-09, a second look, at 618ddfd
+
+The code is the same as at the review above, so its bugs are still open. I ran the built program against
+fake suppliers, where that review hadn't looked:
+- Totals from both suppliers in 157 currencies. All had the right number of decimal places.
+- Deadlines in 598 time zones on seven dates, against Python. Only Morocco's, Western Sahara's and some of
+  Canada's differed, by an hour. I put that down to Python's older zone data (2025b against 2026f).
+- 300 drawn searches with shuffled, repeated, missing, stale and garbled replies. Each printed exactly
+  what its final offers do when they're sent at once.
+- Odd cities, search ids, URLs, statuses and Retry-After values, connections that are reused, dripped or
+  stalled, odd JSON in unknown fields, and a reply that's slow to read on a single processor.
+- About 50 pairs of room names and beds, and 20 wordings of meals and extras.
+
+I found no panic, no wrong total, no missed deadline and no bug in the polling. The cases below have the
+same stay and the same a1 and b1 as those above.
+
+### Bugs, worst first
+
+**1. A rate with "No meals" can hide the one with breakfast.**
+- Input: a1 is 330.00 with the board `BB`. b1 is 300.00, with the meal plan "No meals" and the amenity
+  "Breakfast", as for a hotel that serves it.
+- Right answer: both are shown, and b1 has "no meals" under Terms. That's what happens with "No breakfast"
+  or "Meals not included". NOTES.md leaves a denial out only if no other wording promises the meal, and
+  rule 1 drops an offer only for one that includes no less.
+- What it did: "Worth a look: 1 of 2 offers.", with only b1, as "Includes: breakfast". "No meals" is
+  printed nowhere. The meal plan "Half board" with the amenity "No meals" hid a1 too.
+
+**2. A balcony's view is taken for the room's, and the other room is lost.**
+- Input: a1 is "Garden View Room with Sea View Balcony", and b1 is "Sea View Room with Garden View Balcony".
+- Right answer: both are shown, since only b1 has the sea view from the room. NOTES.md says that a name
+  that describes a part of the room has to match word for word.
+- What it did: it showed only a1, with no warning. "Room with Sea View Balcony" hid "Sea View Room with
+  Balcony" too.
+- Other words about a part are lost in the same way, depending on the punctuation. "King Room-Premium Sea
+  View" hid "Premium King Room with Sea View", though with spaces around the hyphen it doesn't. "King
+  Room. Accessible Terrace" hid "Accessible King Room with Terrace".
+
+**3. A name that counts one twin bed correctly makes the room unclear.**
+- Input: both are "Family Room with 1 King Bed and 1 Twin Bed", with the beds "1 King Bed and 1 Twin Bed".
+- Right answer: only a1 is shown (rule 2), as it is if the names say "1 Single Bed". Each bed in the name
+  has a bed of its own, and each number is exact, which is all that NOTES.md asks.
+- What it did: it showed both, with the beds "unclear, so this room wasn't compared", even with a room
+  list that has the name. So it is with "Room with 1 Twin Bed" and the beds "1 Twin Bed".
+
+**4. "A full kitchen" is taken for a bed.**
+- Input: both are "Suite with a Full Kitchen".
+- Right answer: only a1 is shown (rule 2), as it is for "Suite with Full Kitchen". The name mentions no bed.
+- What it did: it showed both, and called "1 king" unclear, even with a room list. So it is with "Room
+  with a Full Sea View", "Suite with 2 Full Baths" and "King Room with a Sofa".
+
+### For the owner to decide
+
+1. **Should "Room only" overrule an amenity?** Bug 1 happens with the meal plan "Room only" too. There
+   "Breakfast" could be a free extra, but it could also be something that the hotel sells.
+2. **A price is only noticed in a few currencies.** "Parking 20 EUR per night" is a term. But in a search
+   in CHF, "Parking 20 CHF per night" is under Includes, hides the dearer offer without it, and can be what
+   paying more buys. So it is with "Breakfast 20 euros" in EUR. README.md's limit on unknown words covers
+   this, but should a price in the search's own currency be unknown?
+3. **Is "Double Room with 2 Single Beds" a contradiction?** With the beds "2 single beds", it's unclear,
+   even with a room list. So is "Single Room with Double Bed" with "1 double". Hotels use both, and
+   NOTES.md says that such a first word "is only the type of room", which reads as if they'd be clear.
+4. **Is a long dash a separator?** Two rooms named "—" count as the same, so one hides the other, while
+   "-" is unclear. And "Deluxe Room – Sea View" doesn't match "Deluxe Room - Sea View".
