@@ -24,6 +24,7 @@
 11. I'm never warned that a choice gives up cheaper cancellation just because it's the dearer of two
     non-refundable offers.
 12. A choice is called non-refundable just when canceling would lose exactly what I paid at booking.
+13. An offer whose own wording denies a meal never hides one that plainly includes it.
 
 ## Other rules
 - A hotel is recognized by the code that both suppliers share, and never by its name.
@@ -58,6 +59,9 @@
 - Wording that may take something away or charge for it, such as "No window" or "Paid parking", is shown
   under "Terms", and such an offer is only compared with one that has the same terms. Wording that only
   denies a known meal or extra, such as "Breakfast not included", is left out unless another promises it.
+- "No meals", "Room only" and `RO` deny breakfast, lunch and dinner, as a meal plan or as an extra. Under
+  "Terms" they're "no meals" and "room only", which aren't the same terms. A blank meal plan denies nothing.
+- Unknown wording that names a meal, such as "Buffet breakfast", promises it, unless it's a term itself.
 - Of offers that are equal in every respect, one is shown: one that isn't unconfirmed, then Atlas's
   before Borealis's, then the first id. If both suppliers are unconfirmed, one of each is shown.
 - A hotel goes by the name that its cheapest choice gives it. Hotels and choices are cheapest first.

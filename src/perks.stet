@@ -29,6 +29,8 @@ pub fn read(phrases: [Text]) -> Inclusions {
     wording = unicode.words(unicode.lower(phrase)).join(" ")
     if named(wording) is some(known) {
       for perk in known { perks.push_unique(perk) }
+    } else if denial_of_all_meals(wording) is some(denial) {
+      caveats.push_unique(denial)
     } else if is_caveat(wording) {
       caveats.push_unique(wording)
     } else {
@@ -37,7 +39,7 @@ pub fn read(phrases: [Text]) -> Inclusions {
   }
 
   // "No breakfast" adds nothing, unless some other phrase has promised breakfast.
-  caveats.retain(wording => denied(wording)?.any(perk => perks.has(perk)) else true)
+  caveats.retain(wording => denied(wording)?.any(perk => is_promised(perk, perks)) else true)
   Inclusions { perks, caveats: caveats.sorted() }
 }
 
@@ -56,15 +58,42 @@ fn is_caveat(wording: Str) -> Bool {
 
 // The known meals or extras that the wording says are left out, if that's all that it says.
 fn denied(wording: Str) -> List<Perk>? {
+  if denial_of_all_meals(wording) is not none { return [:breakfast, :lunch, :dinner] }
   subject = wording.strip_prefix("no ")
     else wording.strip_prefix("without ")
     else wording.strip_suffix(" not included")
   named(try subject)
 }
 
+// Returns the denial as it's shown.
+fn denial_of_all_meals(wording: Str) -> Text? {
+  match essence(wording) {
+    "ro" | "room only" => "room only"
+    "no meals" => "no meals"
+    else => none
+  }
+}
+
+const meal_names: List<Text> = [
+  "breakfast", "lunch", "dinner", "half board", "full board", "all inclusive",
+]
+
+// "Buffet breakfast" can't stand in for breakfast, but it does promise it.
+fn is_promised(wanted: Perk, perks: [Perk]) -> Bool {
+  perks.any(perk => {
+    :other(wording) = perk else return perk == wanted
+    text = essence(wording)
+    meal_names.any(name => text.contains(name) and named(name)?.has(wanted) == true)
+  })
+}
+
+fn essence(wording: Str) -> Text {
+  wording.replace("-", " ").trim_prefix("free ").trim_suffix(" included")
+}
+
 fn named(wording: Str) -> List<Perk>? {
-  match wording.replace("-", " ").trim_prefix("free ").trim_suffix(" included") {
-    "" | "ro" | "room only" | "no meals" => []
+  match essence(wording) {
+    "" => []
     "bb" | "breakfast" | "bed and breakfast" | "bed & breakfast" => [:breakfast]
     "hb" | "half board" | "breakfast and dinner" => [:breakfast, :dinner]
     "fb" | "full board" => [:breakfast, :lunch, :dinner]
