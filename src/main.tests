@@ -870,3 +870,31 @@ test "a denial is left out if no meal is promised" {
   run = run_finished([a1], [b1_with_meals(330, "No meals")], none)
   expect choices(run) == ["Atlas a1"] and not run.stdout.contains("Terms:")
 }
+
+// ## Words about a part of the room
+
+test "a room isn't hidden by one that has its grade or its view on just a part" {
+  (name, other) = each(
+    ("Room with Deluxe King Bed", "Deluxe Room"),
+    ("Suite with Executive King Bed", "Executive Suite"),
+    ("Room with Sea View Balcony", "Sea View Room with Balcony"),
+    ("Garden View Room with Sea View Balcony", "Sea View Room with Garden View Balcony"),
+    ("King Room-Premium Sea View", "Premium King Room with Sea View"),
+    ("King Room. Accessible Terrace", "Accessible King Room with Terrace"),
+  )
+  run = run_with_names(name, other)
+  expect choices(run) == ["Atlas a1", "Borealis b1"] and not run.stdout.contains("unclear")
+  expect run.stdout.ends_with("Buys:     a room that may differ, for 30.00 more than choice 1\n")
+}
+
+test "names match if they only describe the whole room, or have the same words" {
+  (name, other) = each(
+    ("DLX KNG OCEAN VW", "Deluxe Room with Sea View"),
+    ("Sea-view deluxe", "Deluxe King w/ocean view"),
+    ("Deluxe Room, Sea View, Balcony", "Deluxe Room with Balcony and Sea View"),
+    ("Non-Smoking King Room", "King Room, Non Smoking"),
+    ("Deluxe Room with King Bed", "Deluxe Room"),
+    ("Room with Sea View Balcony", "ROOM WITH SEA VIEW BALCONY"),
+  )
+  expect choices(run_with_names(name, other)) == ["Atlas a1"]
+}
