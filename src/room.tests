@@ -296,6 +296,100 @@ test "a quality means one thing for the room, and another for each part of it" {
   }
 }
 
+// ## A drawn word about one part of a room
+
+const grade_words: List<Text> = ["Standard", "SUP.", "Deluxe", "Premium", "Family", "Accessible"]
+const view_words: List<Text> = ["Sea View", "Ocean-View", "garden vw", "City-VW"]
+const bed_words: List<Text> = ["King Bed", "King-Size Bed", "KNG Bed"]
+const outdoor_words: List<Text> = ["Balcony", "Terrace"]
+
+// These go before and after the words that are added to a name.
+const attachments: List<(Text, Text)> = [
+  (" with ", ""),
+  (" w/ a ", ""),
+  (" & ", ""),
+  (", ", ""),
+  (",", ""),
+  (" - ", ""),
+  ("-", ""),
+  (". ", ""),
+  (".", ""),
+  (" (", ")"),
+]
+
+fn pick(words: [Text], number: u8) -> Text { words[number % words.size] }
+
+// Each pair is a word and a part of the room that it can describe.
+fn described_parts(room: Str, picks: Picks) -> List<(Text, Text)> {
+  (grade, view) = (pick(grade_words, picks[0]), pick(view_words, picks[1]))
+  (bed, outdoors) = (pick(bed_words, picks[2]), pick(outdoor_words, picks[3]))
+  pairs: List<(Text, Text)> = [(grade, view), (grade, outdoors), (view, outdoors)]
+
+  // A name with a second king may mean two beds, which would make the room unclear.
+  if room.contains("King") { pairs } else { pairs + [(grade, bed), (view, bed)] }
+}
+
+// `name` says `word` of `part`. The others say it of the whole room, or don't say it.
+fn expect_only_about_part(name: Str, room: Str, word: Str, part: Str) {
+  expect same_with_a_king(name, name.upper_ascii())
+  for other in ["{word} {room} with {part}", "{room} with {part}", "{room}, {word}, {part}"] {
+    expect not same_with_a_king(name, other)
+  }
+}
+
+test "a word before a part is never taken for the room's, however it's punctuated" (picks: Picks) {
+  rooms: List<Text> = ["Room", "Suite", "King", "King Room", "Deluxe Room", "Sea View Studio"]
+  room = pick(rooms, picks[4])
+  gap = pick([" ", "-", " - ", ". "], picks[5])
+  for (word, part) in described_parts(room, picks) {
+    for (before, after) in attachments {
+      expect_only_about_part("{room}{before}{word}{gap}{part}{after}", room, word, part)
+
+      // The part may come first too, unless one mark makes a list of all three.
+      if not before.contains("w") and not "{word}{gap}".contains(before.trim()) {
+        expect_only_about_part("{word}{gap}{part}{before}{room}{after}", room, word, part)
+      }
+    }
+  }
+}
+
+test "a word that's added to a part is never taken for the room's" (picks: Picks) {
+  room = pick(["Room", "Suite", "King Room", "Classic Room", "Lake View Studio"], picks[4])
+  (before, after) = attachments[picks[5] % attachments.size]
+  for (word, part) in described_parts(room, picks) {
+    // A view that follows a bed, as in "King Bed - Sea View", is the room's.
+    if view_words.has(word) and bed_words.has(part) { continue }
+
+    var additions: List<Text> = [" ({word})", " - {word}", " {word}"]
+    if view_words.has(word) { additions.append([" with {word}", " with a {word}"]) }
+    for added in additions {
+      expect_only_about_part("{room}{before}{part}{added}{after}", room, word, part)
+    }
+  }
+}
+
+test "a grade and a part that are both the room's match, however they're punctuated" (
+  picks: Picks,
+) {
+  (grade, bed) = (pick(grade_words, picks[0]), pick(bed_words, picks[1]))
+  part = pick(view_words + outdoor_words, picks[2])
+  room = pick(["Room", "King Room", "Double Room"], picks[3])
+  for (before, after) in attachments {
+    for name in [
+      "{grade} {room}{before}{part}{after}",
+      "{grade}{before}{part}{after}",
+      "{grade} King{before}{part}{after}",
+      "{grade} {part} {room}",
+      "{part} {grade} {room}{before}{bed}{after}",
+      "{grade} {room} with {bed}{before}{part}{after}",
+    ] {
+      expect same_with_a_king(name, "{grade} Room with {part}")
+    }
+
+    expect same_with_a_king("{room} with {part}{before}Non-Smoking{after}", "Nonsmoking, {part}")
+  }
+}
+
 // ## Drawn beds, and a name that lists some too
 
 type Beds = List<Bed> where 1 <= it.size <= 4
