@@ -25,6 +25,7 @@
     non-refundable offers.
 12. A choice is called non-refundable just when canceling would lose exactly what I paid at booking.
 13. An offer whose own wording denies a meal never hides one that plainly includes it.
+14. A room is never taken for another because of a word that describes only a part of it.
 
 ## Other rules
 - A hotel is recognized by the code that both suppliers share, and never by its name.
@@ -42,7 +43,8 @@
   are spelled out. "Standard" isn't assumed. A name with an unknown word has to match word for word,
   apart from a closing "Room" that doesn't follow a number or "Dormitory". The "A" of "Suite A" and the
   "Bed" of "Standard Bed" or "Single Bed" are unknown words. A name that describes a part of the room,
-  as in "with Accessible Terrace" or "with Family Room", has to match word for word too.
+  by the rule in README.md's limits, has to match word for word too, whatever its punctuation. So does one
+  with a "Smoking Terrace" or a "Double Balcony", and one that adds a room, as in "with Family Room".
 - Beds are unclear if they're missing, offer a choice, or have an unknown word or a sofa that isn't
   called a bed. "King" is one king, but a plural or "Twin" needs a number. If the description has a
   comma, every bed that it lists needs one, and "a" and "one" count.

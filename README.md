@@ -132,6 +132,13 @@ offer for one can hide an offer for the other.
 - Wording is read with a small English vocabulary, and a hedge or a contradiction in other words isn't
   noticed. An unknown extra counts as a benefit, so a restriction in unknown words, such as "Windowless",
   isn't noticed either.
+- Wording can't always say what a word describes. So a grade or a view that stands next to a bed, a view, a
+  balcony or a terrace is taken to describe it, unless a comma, "and" or "with" is between them, and that
+  name has to match word for word. The room's title is exempt, as in "Deluxe King" and "Deluxe Sea View Room".
+  - One room can be shown twice, as "Room - Sea View - Balcony" and "Sea View Room with Balcony" are.
+  - These are taken to be about the whole room: the "Premium" of "Premium Sea View Room", the view of "King
+    Bed - Sea View" or "Balcony, Sea View", and a grade that repeats the title's after a part. The view of
+    "Balcony with Sea View" is the balcony's.
 
 ## What's proved
 

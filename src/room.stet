@@ -61,8 +61,13 @@ fn kind_of(written_name: Str, bed_description: Str) -> Kind? {
   // An unknown word may depend on its neighbors, as in "balcony, no sea view", so a name that has
   // one only matches a name with the same words in the same order. So does one that describes a
   // part of the room.
-  known = if adds_a_room(words) or qualifies_a_part(name) { none } else { known_features(words) }
-  Kind { beds: found, features: known else [whole_name(words)] }
+  if known_features(words) is some(known)
+      and not adds_a_room(words)
+      and not describes_a_part(name) {
+    return Kind { beds: found, features: known }
+  }
+
+  Kind { beds: found, features: [whole_name(words)] }
 }
 
 // Makes "Deluxe King" of "Deluxe King, 1 King Bed". A name that gives its beds in two parts may
@@ -81,38 +86,25 @@ const hedges: List<Text> = [
   "tba", "choice",
 ]
 
-const qualities: List<Text> = [
+const grades: List<Text> = [
   "standard", "classic", "superior", "deluxe", "premium", "executive", "family", "junior",
-  "accessible", "non smoking", "smoking",
+  "accessible",
 ]
 
-const room_parts: List<Text> = [
-  "balcony", "terrace", "sea view", "city view", "garden view", "pool view", "river view",
-  "lake view", "mountain view",
+const qualities: List<Text> = grades + ["non smoking", "smoking"]
+
+const views: List<Text> = [
+  "sea view", "city view", "garden view", "pool view", "river view", "lake view", "mountain view",
 ]
 
-const features: List<Text> = qualities + room_parts + ["suite", "studio"]
+const features: List<Text> = qualities + views + ["balcony", "terrace", "suite", "studio"]
+const room_words: List<Text> = ["room", "suite", "studio"]
+const bed_types: List<Text> = ["king", "queen", "double", "twin", "single"]
 
 // As in "Suite with Family Room", which isn't a "Family Suite".
 fn adds_a_room(words: [Text]) -> Bool {
-  after_opening(words).any(word => word is "room" | "suite" | "studio")
-}
-
-// As in "King, Accessible Terrace". A comma after "Accessible" would leave it about the room.
-fn qualifies_a_part(name: Str) -> Bool {
-  words = plain_words(name.replace(",", " and ").replace("(", " and ").replace(" - ", " and "))
-  rest = after_opening(words)
-  for at, word in rest {
-    if not qualities.has(word) and word is not "double" | "twin" | "single" { continue }
-    following = rest[at + 1..].first_items(2).join(" ")
-    if room_parts.any(part => following.starts_with(part)) { return true }
-  }
-
-  false
-}
-
-fn after_opening(words: [Text]) -> [Text] {
-  words[words.find_where(word => word is "with" | "and") else words.size..]
+  joint = words.find_where(word => word is "with" | "and") else return false
+  words[joint..].any(word => room_words.has(word))
 }
 
 fn plain_words(name: Str) -> List<Text> {
@@ -172,19 +164,29 @@ table spelled_out(word: Str) -> Str {
 
 // Returns the features in a fixed order, or none if a word is neither part of one nor a filler.
 fn known_features(words: [Text]) -> List<Text>? {
-  var found = List<Text>(), at = 0
-  while words.get(at) is some(word) {
-    if words.get(at + 1) is some(next) and features.has("{word} {next}") {
-      found.push("{word} {next}")
-      at += 2
-      continue
-    }
-
-    if features.has(word) { found.push(word) } else if not is_filler(words, at) { return none }
-    at += 1
+  terms = as_terms(words)
+  var found = List<Text>()
+  for at, term in terms {
+    if features.has(term) { found.push(term) } else if not is_filler(terms, at) { return none }
   }
 
   found.sorted()
+}
+
+// Joins the two words of a feature such as "sea view".
+fn as_terms(words: [Text]) -> List<Text> {
+  var terms = List<Text>(), at = 0
+  while words.get(at) is some(word) {
+    if words.get(at + 1) is some(next) and features.has("{word} {next}") {
+      terms.push("{word} {next}")
+      at += 2
+    } else {
+      terms.push(word)
+      at += 1
+    }
+  }
+
+  terms
 }
 
 // Whether a word says nothing, or only repeats the beds. Some depend on their place: "A" can name a
@@ -208,4 +210,73 @@ fn whole_name(words: [Text]) -> Text {
   }
 
   words.join(" ")
+}
+
+// ## Words about a part of the room
+
+// Whether a grade or a view stands next to a bed, a view, a balcony or a terrace. A comma always
+// separates two words. Another mark may or may not, so the name is also read with each as a comma.
+fn describes_a_part(name: Str) -> Bool {
+  // A hyphen inside a feature separates nothing.
+  text = unicode.lower(name).replace("-view", " view").replace("-vw", " vw").replace("non-", "non ")
+  has_described_part(text) or [" - ", "-", ".", "(", ")"].any(mark => {
+    text.contains(mark) and has_described_part(text.replace(mark, ","))
+  })
+}
+
+type Role =
+  | grade
+  | quality  // only about a part that it comes before: "Non-Smoking", or the title's grade again
+  | view
+  | outdoors
+  | bed
+  | bed_or_size  // as in "Double Bed" and "Double Balcony"
+  | link
+  | other
+
+fn has_described_part(name: Str) -> Bool {
+  var terms = as_terms(plain_words(name.replace(",", " and "))).filter(term => term != "a")
+  terms.dedup()
+  title = title_size(terms)
+  roles = List.filled_by(terms.size, at => role(terms, at, title))
+  for at in 0..roles.size {
+    match roles[at..] {
+      [:grade | :quality | :view, :bed | :bed_or_size | :view | :outdoors, ..] => return true
+      [:bed_or_size, :view | :outdoors, ..] => return true
+      [:bed | :bed_or_size | :view | :outdoors, :grade, ..] => return true
+      [:outdoors, :view, ..] | [:outdoors, :link, :view, ..] => return true
+      else => {}
+    }
+  }
+
+  false
+}
+
+// A title is the opening of a name, up to the word that names the room, as in "Deluxe King" and
+// "Deluxe Sea View Room". "Deluxe King Bed" has none, and nor has "Deluxe Terrace, King Room".
+fn title_size(terms: [Text]) -> Size {
+  end = terms.find_where(term => names_a_room(term) or term is "with" | "and")
+    else return terms.size
+  if terms.get(end + 1) is some("bed" | "beds" | "size") { return 0 }
+  if terms[end] == "and" and terms[end..].any(names_a_room) { return 0 }
+  end + 1
+}
+
+fn names_a_room(term: Text) -> Bool { room_words.has(term) or bed_types.has(term) }
+
+fn role(terms: [Text], at: Size, title: Size) -> Role {
+  match terms[at] {
+    term if views.has(term) => :view
+    "balcony" | "terrace" => :outdoors
+    "with" => :link
+    // The title's grades and its type of bed are the room's.
+    _ if at < title => :other
+    term if grades.has(term) and not terms[..title].has(term) => :grade
+    term if qualities.has(term) => :quality
+    // So is the "King" of "King Room".
+    _ if terms.get(at + 1) is some(next) and room_words.has(next) => :other
+    "double" | "twin" | "single" | "size" => :bed_or_size
+    "king" | "queen" | "bed" | "beds" => :bed
+    else => :other
+  }
 }

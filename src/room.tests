@@ -219,8 +219,10 @@ fn wording(meanings: Picks, styles: Picks, part: Int) -> Text {
   ways[styles[part] % ways.size]
 }
 
-fn worded(meanings: Picks, styles: Picks) -> Room {
-  name = [0, 1, 2, 3, 4, 5].map(part => wording(meanings, styles, part).replace("?", "")).join(" ")
+fn worded(meanings: Picks, styles: Picks, after_view: Str = "") -> Room {
+  var pieces = [0, 1, 2, 3, 4, 5].map(part => wording(meanings, styles, part).replace("?", ""))
+  pieces[3].add(after_view)
+  name = pieces.join(" ")
 
   // The word "Room" can only be left out if the name has another.
   Room(if name.is_blank() { "Room" } else { name }, wording(meanings, styles, 6))
@@ -255,7 +257,9 @@ test "a room that's described in known words is the same, however it's worded" (
     if wording(meanings, styles, part).starts_with("?") { meanings[part] = 0 }
   }
 
-  expect worded(meanings, styles).is_same_as(worded(meanings, other_styles))
+  // With no comma, "Sea View Balcony" describes the balcony.
+  comma = if [3, 4].all(part => wording(meanings, styles, part) != "") { "," } else { "" }
+  expect worded(meanings, styles, comma).is_same_as(worded(meanings, other_styles, comma))
 }
 
 fn is_sold_as_different(room: Room, rival: Room) -> Bool {
@@ -380,7 +384,8 @@ test "a grade and a part that are both the room's match, however they're punctua
       "{grade}{before}{part}{after}",
       "{grade} King{before}{part}{after}",
       "{grade} {part} {room}",
-      "{part} {grade} {room}{before}{bed}{after}",
+      // A full stop would leave "Terrace Sup." in doubt.
+      "{part} {grade.trim_suffix(".")} {room}{before}{bed}{after}",
       "{grade} {room} with {bed}{before}{part}{after}",
     ] {
       expect same_with_a_king(name, "{grade} Room with {part}")
