@@ -277,11 +277,12 @@ fn run_script(
   atlas_replies: List<FakeResponse>,
   borealis_replies: List<FakeResponse>,
   rooms: Text? = none,
+  deadline: Duration = 2s,
 ) -> CommandResult {
   var run = CommandResult {}
   with Peers = Scripted { atlas: atlas_replies, borealis: borealis_replies } {
     with_suppliers(() => {
-      var arguments = "Lisbon --check-in 2035-06-10 --check-out 2035-06-13 --deadline 2s"
+      var arguments = "Lisbon --check-in 2035-06-10 --check-out 2035-06-13 --deadline {deadline}"
       if rooms is some(list) {
         write_file("rooms.json", list)
         arguments.add(" --rooms rooms.json")
@@ -897,4 +898,53 @@ test "names match if they only describe the whole room, or have the same words" 
     ("Room with Sea View Balcony", "ROOM WITH SEA VIEW BALCONY"),
   )
   expect choices(run_with_names(name, other)) == ["Atlas a1"]
+}
+
+// ## A supplier that stops answering
+
+fn late(take reply: FakeResponse, delay: Duration) -> FakeResponse {
+  reply.delay_ms = delay.ms()
+  reply
+}
+
+fn no_reply() -> FakeResponse { late(news(false, []), 1h) }
+
+// Atlas sends a1 at 150.00 and isn't done. Borealis finishes with b1 at 330.00.
+fn run_until(deadline: Duration, next_reply: FakeResponse) -> CommandResult {
+  run_script(
+    [news(false, [plain_offer(1, "a1", 150)]), next_reply],
+    [snapshot("complete", [named_rate("b1", "Standard", 330)])],
+    deadline: deadline,
+  )
+}
+
+fn expect_fallback(run: CommandResult, silent: Str, shown: List<Text>) {
+  expect run.exit_code == 3 and choices(run) == shown
+  expect run.stdout.contains(
+    "\n{silent} hadn't finished by the deadline: no response arrived in time\n"
+  )
+  expect run.stdout.count("Status:") == 1 and run.stdout.contains("Status:   unconfirmed\n  2. ")
+  expect run.stdout.ends_with("Buys:     a fallback, for 180.00 more than choice 1\n")
+}
+
+test "Atlas's offer doesn't hide Borealis's once Atlas has hung" {
+  run = run_until(each(4s, 8s), no_reply())
+  expect_fallback(run, "Atlas", ["Atlas a1", "Borealis b1"])
+}
+
+test "Borealis's offer doesn't hide Atlas's once Borealis has hung" {
+  run = run_script(
+    [news(true, [plain_offer(1, "a1", 330)])],
+    [snapshot("searching", [named_rate("b1", "Standard", 150)]), no_reply()],
+    deadline: 4s,
+  )
+  expect_fallback(run, "Borealis", ["Borealis b1", "Atlas a1"])
+}
+
+test "a supplier isn't doubted for a short wait, for still searching or for finishing slowly" {
+  (deadline, next_reply, code) =
+    each((1.5s, no_reply(), 3), (4s, news(false, []), 3), (8s, late(news(true, []), 3s), 0))
+  run = run_until(deadline, next_reply)
+  expect run.exit_code == code and choices(run) == ["Atlas a1"]
+  expect not run.stdout.contains("Status:")
 }
