@@ -4,6 +4,7 @@ import server/scenarios {
   Behavior, CommandResult, FakeResponse, PeerRequest, Peers, checkpoint, peer_address, run_command,
   set_peer, set_peer_behavior, write_file,
 }
+import ./offer { Supplier }
 import ./samples {
   atlas_news, atlas_offered, atlas_terms, atlas_withdrawn, borealis_snapshot, borealis_terms,
 }
@@ -928,7 +929,7 @@ fn expect_fallback(run: CommandResult, silent: Str, shown: List<Text>) {
 }
 
 test "Atlas's offer doesn't hide Borealis's once Atlas has hung" {
-  run = run_until(each(4s, 8s), no_reply())
+  run = run_until(each(4s, 8s, 10.5s, 12s), no_reply())
   expect_fallback(run, "Atlas", ["Atlas a1", "Borealis b1"])
 }
 
@@ -947,4 +948,88 @@ test "a supplier isn't doubted for a short wait, for still searching or for fini
   run = run_until(deadline, next_reply)
   expect run.exit_code == code and choices(run) == ["Atlas a1"]
   expect not run.stdout.contains("Status:")
+}
+
+test "a call has to wait for 2 s before its supplier is doubted" {
+  (deadline, ending) = each((1999ms, "."), (2s, ": no response arrived in time"))
+  run = run_script([news(true, [])], [no_reply()], deadline: deadline)
+  expect run.stdout.contains("Borealis hadn't finished by the deadline{ending}\n")
+}
+
+// How a supplier answers one call, and after how many half seconds.
+data Answer { halves: Halves, says: Says }
+type Halves = Int where 0 <= it <= 7
+type Says = searching | error | done
+type Answers = List<Answer> where it.size <= 5
+type DeadlineHalves = Int where 0 <= it <= 19
+
+// The `slow` one offers the room at 150.00 with each of its answers, and hangs when they run out.
+// Atlas's first answers are to the call that starts its search. The other finishes at 330.00.
+shared type Uneven { slow: Supplier, answers: List<Answer> }
+
+Uneven is Peers {
+  fn respond(edit self, request: PeerRequest) -> FakeResponse {
+    if request.peer != @slow.name { return offering(request, 330, true) }
+    if @answers.is_empty() { return no_reply() }
+    answer = @answers.remove(0)
+    reply = match answer.says {
+      :error => FakeResponse { status: 500 }
+      :searching | :done => offering(request, 150, answer.says is :done)
+    }
+
+    late(reply, 500ms * answer.halves)
+  }
+}
+
+fn offering(request: PeerRequest, euros: Int, is_done: Bool) -> FakeResponse {
+  if request.route is ["POST", "searches"] { return FakeResponse { body: `{"id": "s1"}` } }
+  if request.peer == "atlas" { return news(is_done, [plain_offer(1, "a1", euros)]) }
+  snapshot(if is_done { "complete" } else { "searching" }, [named_rate("b1", "Standard", euros)])
+}
+
+// Plays the answers out by hand. Returns the slow supplier's status line, and whether it has
+// offered.
+fn played(slow: Supplier, answers: [Answer], deadline: Duration) -> (Text, Bool) {
+  var now = 0s, has_started = slow is :borealis, has_offered = false, reason: Text? = none
+  for answer in answers {
+    if now + 500ms * answer.halves > deadline { break }
+    now += 500ms * answer.halves
+    if answer.says is :error {
+      reason = "the peer responded with 500"
+    } else if not has_started {
+      has_started = true
+      continue
+    } else if answer.says is :done {
+      return ("{slow.title} finished.", true)
+    } else {
+      reason = none
+      has_offered = true
+    }
+
+    now += 500ms
+  }
+
+  if reason is none and deadline - now >= 2s { reason = "no response arrived in time" }
+  ending = reason.map(text => ": {text}") else "."
+  ("{slow.title} hadn't finished by the deadline{ending}", has_offered)
+}
+
+test "whichever call is left waiting for the last 2 s, its supplier hides none of the other's" (
+  slow: Supplier,
+  answers: Answers,
+  halves: DeadlineHalves,
+) {
+  // Nothing happens close to the deadline, so the network's own delays don't matter.
+  deadline = 500ms * halves + 250ms
+  (status, has_offered) = played(slow, answers, deadline)
+  is_doubted = has_offered and status.contains(":")
+  with Peers = Uneven { slow, answers } {
+    with_suppliers(() => {
+      run = run_command("Lisbon --check-in 2035-06-10 --check-out 2035-06-13 --deadline {deadline}")
+      expect run.stdout.lines().has(status)
+      expect run.stdout.contains("EUR 150.00") == has_offered
+      expect run.stdout.contains("EUR 330.00") == (is_doubted or not has_offered)
+      expect run.stdout.contains("Status:   unconfirmed") == is_doubted
+    })
+  }
 }
