@@ -26,6 +26,8 @@
 12. A choice is called non-refundable just when canceling would lose exactly what I paid at booking.
 13. An offer whose own wording denies a meal never hides one that plainly includes it.
 14. A room is never taken for another because of a word that describes only a part of it.
+15. A supplier that has left a call unanswered for the last 2 s before the deadline hides none of the
+    other's offers.
 
 ## Other rules
 - A hotel is recognized by the code that both suppliers share, and never by its name.
@@ -37,6 +39,8 @@
   a reply that isn't UTF-8, or whose outer fields, such as `done` or `status`, can't be read.
 - A supplier's offers are unconfirmed when its status line gives a reason: it failed, or something was
   going wrong when the deadline passed. They still hide each other, but none of the other supplier's.
+- A call that has waited for 2 s or more at the deadline gives the reason "no response arrived in time",
+  unless there's one already. It waits until its whole reply has come, but not while that's being read.
 - An unconfirmed choice has the line "Status:   unconfirmed" just after its Cancel line. A choice that's
   measured against the other supplier's unconfirmed choice for the same room buys "a fallback" first.
 - Unlisted rooms are the same if their beds are, and their names have the same features once abbreviations

@@ -58,7 +58,8 @@ Repeat `--child AGE` for each child.
 | 2 | An option, a setting or the room list is wrong |
 
 If a supplier failed, or something was going wrong with it when the deadline passed, its choices are
-marked `unconfirmed`. They may be gone, so they hide none of the other supplier's offers.
+marked `unconfirmed`. So they are if a call to it had been waiting for 2 s or more by then. They may be
+gone, so they hide none of the other supplier's offers.
 
 An offer is `non-refundable` while canceling costs exactly what's paid at booking, and that's more than
 nothing. While two offers both are, neither buys or gives up cheaper cancellation. There's one exception.
@@ -154,8 +155,8 @@ output or the exit code isn't what was worked out. Nor do they rule out a panic 
 - No choice is at least as good as another in all those ways, unless it's unconfirmed and the two are from
   different suppliers.
 - An offer is never dropped for the other supplier's unconfirmed one. A supplier is unconfirmed just if its
-  search was found to have failed, or to be in trouble at the deadline. Noticing that is only tested, and a
-  call that hangs isn't noticed until its time is up, which takes at least 10 s.
+  search was found to have failed, or to be in trouble at the deadline. Noticing that is only tested, as is
+  noticing a call that has waited for 2 s.
 - Each hotel code has just one list, with no other hotel's offers in it. Hotels and their choices are
   cheapest first.
 - A room that was found unclear is never dropped, and never causes another to be. One with a blank name
@@ -204,7 +205,7 @@ output or the exit code isn't what was worked out. Nor do they rule out a panic 
 - That the other supplier's choices are exactly those that it would have had without a broken one, even
   in a tie, and that each offer is credited to the supplier that sent it.
 - Retries and the deadline, against fake suppliers that hang, fail, repeat themselves, answer slowly or
-  send a reply that takes long to read.
+  send a reply that takes long to read. Drawn delays, errors and hangs give exactly the right status line.
 - What the words for meals, extras and terms mean, which of two equal offers is shown, which choice
   another is measured against, what else paying more buys, and the printed text, including the Status line
   and the warning that the list may be incomplete.

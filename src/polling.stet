@@ -8,6 +8,7 @@ import ./offer { Supplier }
 
 const interval = 500ms
 const first_patience = 10s
+const worrying_silence = 2s
 const max_reply_bytes = 64 << 20
 
 pub data Findings { supplier: Supplier, book: Book, outcome: Outcome }
@@ -26,8 +27,9 @@ pub fn Outcome.leaves_offers_unconfirmed(self) -> Bool {
 
 pub type Progress = searching | finished
 
-// A `passing` trouble is worth another try, after the wait that the supplier asked for.
-pub type Trouble = passing(reason: Text, wait: Duration) | lasting(Text)
+// A `passing` trouble is worth another try, after the wait that the supplier asked for. `silent`
+// means that a call had been waiting for a worrying time when the deadline passed.
+pub type Trouble = passing(reason: Text, wait: Duration) | lasting(Text) | silent
 
 // `ask` makes one round of calls, and keeps what it learns. It's given the time limit for each.
 pub fn poll(deadline: Duration, ask: fn(Duration) -> Progress fails Trouble) -> Outcome {
@@ -43,9 +45,10 @@ fn ask_until_stopped(ask: fn(Duration) -> Progress fails Trouble) -> Outcome {
       if ask(patience) is :finished { return :finished }
       last_trouble = none
     } catch trouble {
-      // A call that the deadline cut short says nothing about the supplier.
-      if tasks.is_canceled() { return :out_of_time(last_trouble) }
       match trouble {
+        :silent => return :out_of_time(last_trouble else "no response arrived in time")
+        // Any other work that the deadline cut short says nothing about the supplier.
+        _ if tasks.is_canceled() => return :out_of_time(last_trouble)
         :lasting(reason) => return :refused(reason)
         :passing(reason, wait) => {
           last_trouble = reason
@@ -70,7 +73,11 @@ pub fn fetch(
   request: web.Request = web.Request {},
 ) -> List<u8> {
   call = web.Request { ..request, timeout, effect: :reads, max_body: max_reply_bytes }
-  match web.verdict(call, api.send(path, call)) {
+  time_left = tasks.deadline_left()
+  sent = api.send(path, call)
+  if tasks.is_canceled() and time_left >= worrying_silence { fail Trouble.silent }
+
+  match web.verdict(call, sent) {
     :done(response) => response.body
     :retry(e) | :busy(e) | :outcome_unknown(e) =>
       fail Trouble.passing(e.operator_message(), e.wait())
