@@ -1033,3 +1033,23 @@ test "whichever call is left waiting for the last 2 s, its supplier hides none o
     })
   }
 }
+
+// ## A feature that a name gives twice
+
+test "a feature that a name gives twice counts once" {
+  (name, other) = each(
+    ("Deluxe Room with Sea View", "Deluxe Ocean View Room, 1 King Bed, Sea View"),
+    ("Junior Suite", "Suite (Junior Suite)"),
+  )
+  expect choices(run_with_names(name, other)) == ["Atlas a1"]
+}
+
+test "a repeated feature still tells rooms apart, and a room within a room isn't a repeat" {
+  (name, other, gain) = each(
+    ("Deluxe Room", "Deluxe Ocean View Room, Sea View", "a different room"),
+    ("Family Suite", "Family Suite with Family Room", "a room that may differ"),
+  )
+  run = run_with_names(name, other)
+  expect choices(run) == ["Atlas a1", "Borealis b1"]
+  expect run.stdout.ends_with("Buys:     {gain}, for 30.00 more than choice 1\n")
+}
