@@ -285,6 +285,44 @@ test "a room is sold as different just when it's known to be" (
   expect is_sold_as_different(Room("Deluxe, Sea View", "king"), Room("Deluxe", "king"))
 }
 
+// Each is the ways to word one feature.
+const feature_wordings: List<List<Text>> = [
+  ["Deluxe", "DLX"],
+  ["Superior", "sup."],
+  ["Junior", "Jr"],
+  ["Suite", "STE"],
+  ["Sea View", "Ocean-view"],
+  ["City View", "city vw"],
+  ["Balcony", "balcony"],
+  ["Non-smoking", "NONSMOKING"],
+]
+
+data Mention { feature: FeatureNumber, is_reworded: Bool }
+type FeatureNumber = Size where it < 8
+type Mentions = List<Mention> where it.size <= 5
+
+fn mentioning(mentions: [Mention]) -> Room {
+  said = mentions.map(each => feature_wordings[each.feature][if each.is_reworded { 1 } else { 0 }])
+  Room("Room, {said.join(", ")}", "1 king")
+}
+
+test "rooms are the same just if they have the same features, however often those are given" (
+  mentions: Mentions,
+  added: Mention,
+) {
+  room = mentioning(mentions)
+  for more in [mentions + mentions.reversed(), mentions + [added], [added] + mentions + [added]] {
+    is_same = more.all(one => mentions.any(each => each.feature == one.feature))
+    expect room.is_same_as(mentioning(more)) == is_same
+    if is_same { expect not is_sold_as_different(mentioning(more), room) }
+  }
+}
+
+test "a feature that's repeated in brackets is still the room's" {
+  name = each("Deluxe Room, Sea View (Deluxe)", "Deluxe Room with Sea View (Ocean View)")
+  expect same_with_a_king(name, "Deluxe Room with Sea View")
+}
+
 test "a quality means one thing for the room, and another for each part of it" {
   quality = each("Standard", "SUP", "Deluxe", "Premium", "Family", "Accessible", "Non-smoking")
   part = each("Balcony", "Terrace", "Sea View", "garden vw")
