@@ -43,12 +43,13 @@
   unless there's one already. It waits until its whole reply has come, but not while that's being read.
 - An unconfirmed choice has the line "Status:   unconfirmed" just after its Cancel line. A choice that's
   measured against the other supplier's unconfirmed choice for the same room buys "a fallback" first.
-- Unlisted rooms are the same if their beds are, and their names have the same features once abbreviations
-  are spelled out. "Standard" isn't assumed. A name with an unknown word has to match word for word,
-  apart from a closing "Room" that doesn't follow a number or "Dormitory". The "A" of "Suite A" and the
-  "Bed" of "Standard Bed" or "Single Bed" are unknown words. A name that describes a part of the room,
-  by the rule in README.md's limits, has to match word for word too, whatever its punctuation. So does one
-  with a "Smoking Terrace" or a "Double Balcony", and one that adds a room, as in "with Family Room".
+- Unlisted rooms are the same if their beds are, and their names have the same features once
+  abbreviations are spelled out. A feature that's given twice counts once, but beds aren't features.
+  "Standard" isn't assumed. A name with an unknown word has to match word for word, apart from a closing
+  "Room" that doesn't follow a number or "Dormitory". The "A" of "Suite A" and the "Bed" of "Standard
+  Bed" or "Single Bed" are unknown words. A name that describes a part of the room, by the rule in
+  README.md's limits, has to match word for word too, whatever its punctuation. So does one with a
+  "Smoking Terrace" or a "Double Balcony", and one that adds a room, as in "with Family Room".
 - Beds are unclear if they're missing, offer a choice, or have an unknown word or a sofa that isn't
   called a bed. "King" is one king, but a plural or "Twin" needs a number. If the description has a
   comma, every bed that it lists needs one, and "a" and "one" count.

@@ -162,12 +162,17 @@ table spelled_out(word: Str) -> Str {
   else                     => word
 }
 
-// Returns the features in a fixed order, or none if a word is neither part of one nor a filler.
+// Returns each feature once, in a fixed order, or none if a word is neither part of one nor a
+// filler.
 fn known_features(words: [Text]) -> List<Text>? {
   terms = as_terms(words)
   var found = List<Text>()
   for at, term in terms {
-    if features.has(term) { found.push(term) } else if not is_filler(terms, at) { return none }
+    if features.has(term) {
+      found.push_unique(term)
+    } else if not is_filler(terms, at) {
+      return none
+    }
   }
 
   found.sorted()
