@@ -1053,3 +1053,28 @@ test "a repeated feature still tells rooms apart, and a room within a room isn't
   expect choices(run) == ["Atlas a1", "Borealis b1"]
   expect run.stdout.ends_with("Buys:     {gain}, for 30.00 more than choice 1\n")
 }
+
+// ## Twin beds in a name
+
+fn run_with_same_room(name: Str, beds: Str) -> CommandResult {
+  a1 = named_offer(1, name, 300).replace("1 king", beds)
+  run_finished([a1], [named_rate("b1", name, 330).replace("1 king", beds)], none)
+}
+
+test "a name that counts one twin bed correctly leaves a room clear" {
+  (name, beds) = each(
+    ("Family Room with 1 King Bed and 1 Twin Bed", "1 King Bed and 1 Twin Bed"),
+    ("Room with 1 Twin Bed", "1 Twin Bed"),
+  )
+  expect choices(run_with_same_room(name, beds)) == ["Atlas a1"]
+}
+
+test "a twin bed's number has to be exact, and a twin room or a double double needs two beds" {
+  (name, beds) = each(
+    ("Room with 1 Twin Bed", "2 twin beds"),
+    ("Twin Room", "1 Twin Bed"),
+    ("Double Double", "1 double"),
+  )
+  run = run_with_same_room(name, beds)
+  expect choices(run) == ["Atlas a1", "Borealis b1"] and run.stdout.count("(unclear,") == 2
+}
