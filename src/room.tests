@@ -141,6 +141,11 @@ test "a name that counts its single beds correctly leaves a room clear" {
   expect Room("Twin Room with 2 Single Beds", "2 single beds").kind is not none
 }
 
+test "a twin that isn't a counted bed needs two single beds" {
+  name = each("Twin", "Twin Bed", "1 Twin Room", "1 x Twin Suite", "Twin Room with 1 Twin Bed")
+  expect Room(name, "1 twin bed").kind is none
+}
+
 test "a room with no bed description is unclear, whatever its name" (name: Text) {
   expect Room(name, "").kind is none
   _ = Room(name, "1 king")
@@ -437,8 +442,9 @@ test "a grade and a part that are both the room's match, however they're punctua
 
 type Beds = List<Bed> where 1 <= it.size <= 4
 
-// The ways to name two queens: "2 queen beds", "two x QN" and "queen bed and queen bed".
-type Phrasing = numbered | abbreviated | one_by_one
+// The ways to name two singles: "2 single beds", "two x SGL", "single bed and single bed", "2 twin
+// beds" and "two twin-size beds".
+type Phrasing = numbered | abbreviated | one_by_one | american | by_size
 
 fn phrase(listed: [Bed], phrasing: Phrasing) -> Text {
   Bed.all
@@ -446,8 +452,13 @@ fn phrase(listed: [Bed], phrasing: Phrasing) -> Text {
     .map(bed => {
       count = listed.count(each => each == bed)
       short = ["KNG", "QN", "DBL", "SGL", "sofabed", "bunk"][Int(bed)]
+      american = ["king", "queen", "full", "twin", "sofa", "bunk"][Int(bed)]
+      size = ["king-size", "queen-sized", "full-size", "twin-size", "sofa", "bunk"][Int(bed)]
+      noun = if count == 1 { "bed" } else { "beds" }
       match phrasing {
-        :numbered => "{count} {bed.name} {if count == 1 { "bed" } else { "beds" }}"
+        :numbered => "{count} {bed.name} {noun}"
+        :american => "{count} {american} {noun}"
+        :by_size => "{["a", "two", "three", "four"][count - 1]} {size} {noun}"
         :abbreviated => "{["one", "two", "three", "four"][count - 1]} x {short}"
         :one_by_one => List.filled(count, "{bed.name} bed").join(" and ")
       }
