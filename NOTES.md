@@ -62,6 +62,7 @@
 - Each bed that a name mentions needs a bed of its own, so "Double Double" needs two, and a number has to
   be exact. A first one before "Room", "Suite" or "with" is only the type of room. "Double" by itself is
   met by a king or a queen, but "Double Bed" isn't. "Single" with no number needs just one single bed.
+  A counted "Twin Bed" is a single bed, and any other "Twin" needs two.
 - Half board is breakfast and dinner. An unknown meal plan or extra only matches the same wording.
 - Wording that may take something away or charge for it, such as "No window" or "Paid parking", is shown
   under "Terms", and such an offer is only compared with one that has the same terms. Wording that only

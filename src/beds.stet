@@ -116,6 +116,8 @@ fn suits(words: [Text], at: Size, found: [Bed]) -> Bool {
     "king" => found.has(:king)
     "queen" => found.has(:queen)
     "double" => found.any(is_for_two)
+    // "1 Twin Bed" counts single beds, while "Twin" by itself is a room with two.
+    "twin" if is_counted_bed(words, at) => true
     "twin" => found.count(bed => bed is :single) >= 2
     // "2 Single Beds" counts some beds, while "Single" by itself is a room for one.
     "single" if number_before(words, at) is not none and words.get(at + 1) != "room" => true
@@ -123,6 +125,10 @@ fn suits(words: [Text], at: Size, found: [Bed]) -> Bool {
     "bunk" => found.has(:bunk)
     else => true
   }
+}
+
+fn is_counted_bed(words: [Text], at: Size) -> Bool {
+  number_before(words, at) is not none and noun_after(words, at) is some("bed" | "beds")
 }
 
 fn is_for_two(bed: Bed) -> Bool { bed is :king | :queen | :double }
@@ -142,7 +148,7 @@ fn promise_at(words: [Text], at: Size) -> Promise? {
   word = words[at]
   bed = try bed_named(word.trim_suffix("s"))
   given = number_before(words, at)
-  noun = words.get(if words.get(at + 1) is some("size" | "sized") { at + 2 } else { at + 1 })
+  noun = noun_after(words, at)
   is_plural = word.ends_with("s") or noun is some("beds")
   is_bare = given is none and not is_plural and noun is not some("bed")
 
@@ -159,6 +165,10 @@ fn promise_at(words: [Text], at: Size) -> Promise? {
 fn number_before(words: [Text], at: Size) -> u32? {
   before = words[..if words[..at].last() is some("x") { at - 1 } else { at }]
   number(try before.last())
+}
+
+fn noun_after(words: [Text], at: Size) -> read Text? {
+  words.get(if words.get(at + 1) is some("size" | "sized") { at + 2 } else { at + 1 })
 }
 
 // Each bed that's promised has to be a bed of its own, so "Double Double" needs two.
