@@ -138,7 +138,7 @@ offer for one can hide an offer for the other.
   name has to match word for word. The room's title is exempt, as in "Deluxe King" and "Deluxe Sea View Room".
   - One room can be shown twice, as "Room - Sea View - Balcony" and "Sea View Room with Balcony" are.
   - These are taken to be about the whole room: the "Premium" of "Premium Sea View Room", the view of "King
-    Bed - Sea View" or "Balcony, Sea View", and a grade that repeats the title's after a part. The view of
+    Bed - Sea View" or "Balcony, Sea View", and a grade that repeats the title's after a view. The view of
     "Balcony with Sea View" is the balcony's.
 
 ## What's proved

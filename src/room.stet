@@ -276,7 +276,7 @@ fn role(terms: [Text], at: Size, title: Size) -> Role {
     "with" => :link
     // The title's grades and its type of bed are the room's.
     _ if at < title => :other
-    term if grades.has(term) and not terms[..title].has(term) => :grade
+    term if grades.has(term) and not repeats_title(terms, at, title) => :grade
     term if qualities.has(term) => :quality
     // So is the "King" of "King Room".
     _ if terms.get(at + 1) is some(next) and room_words.has(next) => :other
@@ -284,4 +284,10 @@ fn role(terms: [Text], at: Size, title: Size) -> Role {
     "king" | "queen" | "bed" | "beds" => :bed
     else => :other
   }
+}
+
+// As in "Deluxe Room, Sea View (Deluxe)". After a bed or a balcony, the grade may be that part's
+// too.
+fn repeats_title(terms: [Text], at: Size, title: Size) -> Bool {
+  terms[..at].last() is some(before) and views.has(before) and terms[..title].has(terms[at])
 }

@@ -328,6 +328,12 @@ test "a feature that's repeated in brackets is still the room's" {
   expect same_with_a_king(name, "Deluxe Room with Sea View")
 }
 
+test "a grade that's repeated after a bed, a balcony or a terrace may be that part's" {
+  part = each("King Bed", "Balcony", "Terrace")
+  name = "Deluxe Room with {part}"
+  expect not same_with_a_king("{name} (Deluxe)", name)
+}
+
 test "a quality means one thing for the room, and another for each part of it" {
   quality = each("Standard", "SUP", "Deluxe", "Premium", "Family", "Accessible", "Non-smoking")
   part = each("Balcony", "Terrace", "Sea View", "garden vw")
