@@ -1,11 +1,7 @@
 # Notes
 
 ## Open questions about the spec
-- May a non-refundable offer hide one that loses less if it's canceled? Say that one is 300.00, all at
-  booking, and the same room is 310.00, with 286.00 at booking and the rest at the hotel. Counting them as
-  alike to cancel would drop the second, though canceling it costs 14.00 less. That breaks rule 1 and
-  SPEC.md, which "Non-refundable is non-refundable" doesn't name. So the second is still shown, and since
-  it buys nothing else, it still buys "cheaper cancellation". To drop it, rule 1 would have to change.
+None.
 
 ## What must always hold
 1. I never lose an offer unless I'm shown one for the same room in the same hotel that costs no more,
@@ -82,7 +78,8 @@
   cent, or above a trillion cents, can't be priced.
 - Canceling is free before a policy's first rule, and then the rule that began last applies, or the
   costlier of two that begin together. A rule from booking begins before any deadline, even a past one.
-  Penalties are compared from when the polling ends. In deciding what to drop, they're always amounts.
+  Penalties are compared from when the polling ends. In deciding what to drop, they're always amounts, so a
+  non-refundable offer never hides one that loses less if it's canceled.
 - An offer is non-refundable while canceling costs exactly what's paid at booking, and that's more than
   nothing, however the supplier put it. The Cancel line has "non-refundable" in place of that amount, and
   no "at any time" after it.

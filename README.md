@@ -133,18 +133,25 @@ offer for one can hide an offer for the other.
 - Wording is read with a small English vocabulary, and a hedge or a contradiction in other words isn't
   noticed. An unknown extra counts as a benefit, so a restriction in unknown words, such as "Windowless",
   isn't noticed either.
-- Wording can't always say what a word describes. So a grade or a view that stands next to a bed, a view, a
-  balcony or a terrace is taken to describe it, unless a comma, "and" or "with" is between them, and that
-  name has to match word for word. The room's title is exempt, as in "Deluxe King" and "Deluxe Sea View Room".
-  - One room can be shown twice, as "Room - Sea View - Balcony" and "Sea View Room with Balcony" are.
-  - These are taken to be about the whole room: the "Premium" of "Premium Sea View Room", the view of "King
-    Bed - Sea View" or "Balcony, Sea View", and a grade that repeats the title's after a view. The view of
-    "Balcony with Sea View" is the balcony's.
+- A plain "Parking" or "WiFi" counts as included. An extra's price is noticed only in a few currencies
+  (EUR, USD and GBP, or their signs), so "Parking 20 CHF" counts as a benefit.
+- Wording can't always say what a word describes, so there's one rule. A grade or a view that stands next to
+  a bed, a view, a balcony or a terrace is taken to describe it, and that name has to match word for word.
+  Only a comma, "and" or "with" surely separates them. The grades and the type of bed that open a name are
+  the room's, as in "Deluxe King" and "Deluxe Sea View Room".
+  - So one room can be shown twice, as "Room - Sea View - Balcony" and "Sea View Room with Balcony" are.
+  - And a word that was meant for a part can still be taken for the room's: the "Premium" of "Premium Sea
+    View Room", the view of "King Bed - Sea View" or "Balcony, Sea View", and the second "Deluxe" of "Deluxe
+    Room, Sea View (Deluxe)". But the view of "Balcony with Sea View" is the balcony's.
+- Some sound wording is called unclear, such as "with a Full Kitchen", "A/C", "Double Room with 2 Single
+  Beds", or beds with ", and".
+- A stale reply counts as a recovery. If Borealis answers with an error and then only with an older list,
+  its offers aren't marked unconfirmed.
 
 ## What's proved
 
 The proofs begin once a reply's JSON and wording have been read, and end before anything is printed. So
-they can't tell if a room's name, its beds or its extras were misread (REVIEWS.md has cases), or if the
+they can't tell if a room's name, its beds or its extras were misread (see Limits, above), or if the
 output or the exit code isn't what was worked out. Nor do they rule out a panic or a hang.
 
 **The choices**
@@ -197,6 +204,8 @@ output or the exit code isn't what was worked out. Nor do they rule out a panic 
 - What the words for beds and rooms mean. Drawn rooms that differ in one way never match, the same room
   in known words does, and a name that lists beds that the room lacks makes it unclear. So does a list
   of beds with a comma and a missing number. A name is judged without a part that only repeats its beds.
+  A drawn word about a part of a room isn't taken for the room's, and a repeated feature counts once.
+- That an offer that denies a meal hides none that plainly includes it, on drawn wording.
 - Reading the room list, which lists are refused, which spellings are one name, and "Not in the room
   list", against a plain model on drawn lists. On drawn offers, a hotel that the list doesn't mention is
   printed exactly as it is without the list.
