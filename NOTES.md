@@ -9,21 +9,22 @@ None.
 2. I'm never shown an offer when another that I'm shown is at least as good in all those ways, unless
    that other is unconfirmed and is the other supplier's.
 3. The total is all that I'll pay, to the cent, with the children, the taxes and what the hotel collects.
-4. A room whose beds or name are unclear is never taken to be the same as another.
+4. A room whose beds or name are unclear is never taken to be the same as another, whatever my room list says.
 5. Once a supplier has replaced or withdrawn an offer, I don't see the old one, and it hides no other.
-6. A slow or broken supplier can't keep me waiting past the deadline or cost me the other's offers,
-   and I'm told when the list may be incomplete.
-7. Whatever a broken supplier had sent, I see every offer of the other's that I'd have seen without it.
-8. Offers that my room list puts in different rooms never hide each other.
-9. No list makes a room the same as one with other beds, or an unclear room the same as any.
-10. A hotel that my list doesn't mention is shown exactly as it is without the list.
-11. I'm never warned that a choice gives up cheaper cancellation just because it's the dearer of two
+6. A slow or broken supplier can't keep me waiting past the deadline or cost me the other's offers, and
+   I'm told when the list may be incomplete. If it broke, or left a call unanswered for the last 2 s before
+   the deadline, then whatever it had sent, I see every offer of the other's that I'd have seen without it.
+7. Offers that my room list puts in different rooms never hide each other, and no list makes a room the
+   same as one with other beds.
+8. A hotel that my list doesn't mention is shown exactly as it is without the list.
+9. A choice is called non-refundable just while canceling would lose exactly what I paid at booking, and
+   that's more than nothing, however the supplier put it.
+10. I'm never warned that a choice gives up cheaper cancellation just because it's the dearer of two
     non-refundable offers.
-12. A choice is called non-refundable just when canceling would lose exactly what I paid at booking.
-13. An offer whose own wording denies a meal never hides one that plainly includes it.
-14. A room is never taken for another because of a word that describes only a part of it.
-15. A supplier that has left a call unanswered for the last 2 s before the deadline hides none of the
-    other's offers.
+11. An offer whose own wording denies a meal never hides one that plainly includes it.
+12. A room is never taken for another because of a word that describes only a part of it, as far as the
+    name shows that. README.md's limits list the wordings where such a word is still taken for the room's,
+    such as "Premium Sea View Room" and "Terrace (Smoking)".
 
 ## Other rules
 - A hotel is recognized by the code that both suppliers share, and never by its name.
@@ -80,9 +81,7 @@ None.
   costlier of two that begin together. A rule from booking begins before any deadline, even a past one.
   Penalties are compared from when the polling ends. In deciding what to drop, they're always amounts, so a
   non-refundable offer never hides one that loses less if it's canceled.
-- An offer is non-refundable while canceling costs exactly what's paid at booking, and that's more than
-  nothing, however the supplier put it. The Cancel line has "non-refundable" in place of that amount, and
-  no "at any time" after it.
+- The Cancel line has "non-refundable" in place of the amount, and no "at any time" after it.
 - Under "Buys" and "Gives up", neither offer has cheaper cancellation while both are non-refundable, and
   at other times their penalties are compared as amounts. The one exception is "Buys" for a choice that
   would then buy nothing, which has the times when its penalty is the smaller amount.
