@@ -1,13 +1,15 @@
 // These tests run the real main against two fake suppliers, on a simulated network and clock. Each
 // test begins on 2027-03-01.
 import server/scenarios {
-  Behavior, CommandResult, FakeResponse, PeerRequest, Peers, checkpoint, peer_address, run_command,
-  set_peer, set_peer_behavior, write_file,
+  Behavior, CommandResult, FakeResponse, PeerRequest, Peers, checkpoint, run_command, set_peer,
+  set_peer_behavior, write_file,
 }
 import ./offer { Supplier }
 import ./samples {
   atlas_news, atlas_offered, atlas_terms, atlas_withdrawn, borealis_snapshot, borealis_terms,
 }
+
+import ./searches/fakes { with_suppliers }
 
 with scenarios
 
@@ -67,18 +69,6 @@ fn borealis_list(polls: Int, junk: [Text]) -> Text {
 }
 
 fn Suppliers.add_junk(edit self, entry: Str) { @junk.push(entry) }
-
-// ## Running the command
-
-fn with_suppliers(scene: fn()) {
-  variables: [Str] = [
-    "ATLAS_URL={peer_address("atlas")}",
-    "ATLAS_TOKEN=atlas-token",
-    "BOREALIS_URL={peer_address("borealis")}",
-    "BOREALIS_TOKEN=borealis-token",
-  ]
-  scenarios.run(main, autostart: false, settings: variables, scene)
-}
 
 const trip = "Lisbon --check-in 2027-03-29 --check-out 2027-04-01"
 
@@ -805,72 +795,6 @@ test "a dearer non-refundable offer that loses less is kept, which is said only 
 test "of two non-refundable offers with the same total, the one that loses less is shown" {
   run = run_finished([strict_a1()], [with_city_tax(strict_b1(276))], none)
   expect choices(run) == ["Borealis b1"]
-}
-
-// ## Wording that denies a meal
-
-fn a1_with_meals(euros: Int, board: Str, extra: Str? = none) -> Text {
-  extras = extra.map(wording => "\"{wording}\"") else ""
-  plain_offer(1, "a1", euros).replace(`"RO"`, "\"{board}\", \"extras\": [{extras}]")
-}
-
-fn b1_with_meals(euros: Int, plan: Str, amenity: Str? = none) -> Text {
-  amenities = amenity.map(wording => "\"{wording}\"") else ""
-  named_rate("b1", "Standard", euros)
-    .replace(`"Room only"`, "\"{plan}\", \"amenities\": [{amenities}]")
-}
-
-fn run_against_breakfast(plan: Str, amenity: Str) -> CommandResult {
-  run_finished([a1_with_meals(330, "BB")], [b1_with_meals(300, plan, amenity)], none)
-}
-
-test "a rate with no meals and the amenity breakfast doesn't hide the one with breakfast" {
-  expect run_against_breakfast("No meals", "Breakfast").stdout.cut_text("(H1)\n").1 == """
-      1. EUR 300.00  Standard  [Borealis b1]
-         Pay:      300.00 at booking
-         Beds:     1 king
-         Includes: breakfast
-         Terms:    "no meals"
-         Cancel:   free at any time
-      2. EUR 330.00  Standard  [Atlas a1]
-         Pay:      330.00 at booking
-         Beds:     1 king
-         Includes: breakfast
-         Cancel:   free at any time
-         Buys:     terms that may differ, for 30.00 more than choice 1
-
-    """
-}
-
-test "a denial counts as an extra too, and against a free meal" {
-  (plan, amenity, terms) =
-    each(("Half board", "No meals", "no meals"), ("Room only", "Free breakfast", "room only"))
-  run = run_against_breakfast(plan, amenity)
-  expect choices(run) == ["Borealis b1", "Atlas a1"]
-  expect run.stdout.cut_text("[Atlas a1]").0.contains("Terms:    \"{terms}\"\n")
-}
-
-test "the board RO with the extra breakfast is only compared with an offer on the same terms" {
-  a1 = a1_with_meals(300, "RO", "Breakfast")
-  plain = run_finished([a1], [b1_with_meals(330, "Breakfast")], none)
-  expect choices(plain) == ["Atlas a1", "Borealis b1"]
-
-  alike = run_finished([a1], [b1_with_meals(330, "Room only", "Breakfast")], none)
-  expect choices(alike) == ["Atlas a1"]
-  for run in [plain, alike] {
-    expect run.stdout.cut_text("[Borealis b1]").0.contains("Terms:    \"room only\"\n")
-  }
-}
-
-test "a blank meal plan denies nothing" {
-  run = run_against_breakfast("", "Breakfast")
-  expect choices(run) == ["Borealis b1"] and not run.stdout.contains("Terms:")
-}
-
-test "a denial is left out if no meal is promised" {
-  a1 = a1_with_meals(300, "RO", "Free WiFi")
-  run = run_finished([a1], [b1_with_meals(330, "No meals")], none)
-  expect choices(run) == ["Atlas a1"] and not run.stdout.contains("Terms:")
 }
 
 // ## Words about a part of the room

@@ -114,9 +114,9 @@ pub fn atlas_news(done: Bool, changes: [Text]) -> Text {
   "\{\"done\": {done}, \"changes\": [{changes.join(", ")}]\}"
 }
 
-pub fn borealis_snapshot(revision: Int, status: Str, rates: [Text]) -> Text {
+pub fn borealis_snapshot(revision: Int, status: Str, rates: [Text], code: Str = "H1") -> Text {
   hotel =
-    json.object().put("code", "H1").put("name", "Hotel Miramar").raw_list("rates", rates).finish()
+    json.object().put("code", code).put("name", "Hotel Miramar").raw_list("rates", rates).finish()
   "\{\"revision\": {revision}, \"status\": \"{status}\", \"properties\": [{hotel}]\}"
 }
 
