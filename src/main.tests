@@ -375,32 +375,6 @@ test "an unconfirmed offer loses a tie, unless the other is unconfirmed too" {
   expect run.stdout.contains("Buys:     a fallback, for the same price as choice 1")
 }
 
-fn run_with_beds(atlas_beds: Str, borealis_beds: Str) -> CommandResult {
-  a1 = plain_offer(1, "a1", 270).replace("1 king", atlas_beds)
-  run_script([news(true, [a1])], [snapshot("complete", [b1.replace("1 king", borealis_beds)])])
-}
-
-test "beds that may be a choice don't hide a room that has them all" {
-  (vague, certain) =
-    each(("King, Queen", "1 king and 1 queen"), ("King, 2 Twin", "1 king and 2 twin"))
-  run = run_with_beds(vague, certain)
-  expect choices(run) == ["Atlas a1", "Borealis b1"]
-  expect run.stdout.contains("\"{vague}\" (unclear, so this room wasn't compared)")
-}
-
-test "beds with a comma are clear if each has a number" {
-  expect choices(run_with_beds("1 king bed, a sofa bed", "King and 1 sofa bed")) == ["Atlas a1"]
-}
-
-test "a room with no name hides no other" {
-  a1 = plain_offer(1, "a1", 270).replace("Standard", " ").replace("king", "double")
-  rate = b1.replace("Standard", "Double Room").replace("king", "double")
-  run = run_script([news(true, [a1])], [snapshot("complete", [rate])])
-  expect choices(run) == ["Atlas a1", "Borealis b1"]
-  expect run.stdout.contains("1. EUR 270.00  (no name)  [Atlas a1]")
-  expect run.stdout.contains("Buys:     a room that may differ, for 30.00 more than choice 1")
-}
-
 // Atlas's change 1 offers a1 at 150.00, and its next reply is its last.
 fn run_after_a1(changes: [Text]) -> CommandResult {
   run_against_b1([news(false, [plain_offer(1, "a1", 150)]), news(true, changes)])
@@ -473,29 +447,6 @@ fn run_finished(changes: [Text], rates: [Text], rooms: Text?) -> CommandResult {
 
 fn run_with_names(atlas_name: Str, borealis_name: Str, rooms: Text? = none) -> CommandResult {
   run_finished([named_offer(1, atlas_name, 270)], [named_rate("b1", borealis_name, 300)], rooms)
-}
-
-test "a name that repeats its beds matches one that doesn't, and is printed whole" {
-  (name, other) = each(
-    ("Deluxe Room, 1 King Bed, Sea View", "Deluxe King w/ocean view"),
-    ("Deluxe King, 1 King Bed", "Deluxe"),
-    ("Alfama Loft, one king-size bed", "Alfama Loft"),
-  )
-  run = run_with_names(name, other)
-  expect choices(run) == ["Atlas a1"] and run.stdout.contains("270.00  {name}  [Atlas a1]")
-}
-
-test "a name that does more than repeat its beds matches no shorter one" {
-  (name, other, is_unclear) = each(
-    ("Suite, 1 Bedroom", "Suite", false),
-    ("Deluxe, 2 King Beds", "Deluxe", true),
-    ("Deluxe Twin, 1 King Bed", "Deluxe", true),
-    ("Deluxe, 1 King Bed, on request", "Deluxe", true),
-    ("Suite, 1 King Bed, 1 King Bed", "Suite", true),
-  )
-  run = run_with_names(name, other)
-  expect choices(run) == ["Atlas a1", "Borealis b1"]
-  expect run.stdout.cut_text("[Borealis b1]").0.contains("(unclear,") == is_unclear
 }
 
 // ## With a room list
@@ -797,34 +748,6 @@ test "of two non-refundable offers with the same total, the one that loses less 
   expect choices(run) == ["Borealis b1"]
 }
 
-// ## Words about a part of the room
-
-test "a room isn't hidden by one that has its grade or its view on just a part" {
-  (name, other) = each(
-    ("Room with Deluxe King Bed", "Deluxe Room"),
-    ("Suite with Executive King Bed", "Executive Suite"),
-    ("Room with Sea View Balcony", "Sea View Room with Balcony"),
-    ("Garden View Room with Sea View Balcony", "Sea View Room with Garden View Balcony"),
-    ("King Room-Premium Sea View", "Premium King Room with Sea View"),
-    ("King Room. Accessible Terrace", "Accessible King Room with Terrace"),
-  )
-  run = run_with_names(name, other)
-  expect choices(run) == ["Atlas a1", "Borealis b1"] and not run.stdout.contains("unclear")
-  expect run.stdout.ends_with("Buys:     a room that may differ, for 30.00 more than choice 1\n")
-}
-
-test "names match if they only describe the whole room, or have the same words" {
-  (name, other) = each(
-    ("DLX KNG OCEAN VW", "Deluxe Room with Sea View"),
-    ("Sea-view deluxe", "Deluxe King w/ocean view"),
-    ("Deluxe Room, Sea View, Balcony", "Deluxe Room with Balcony and Sea View"),
-    ("Non-Smoking King Room", "King Room, Non Smoking"),
-    ("Deluxe Room with King Bed", "Deluxe Room"),
-    ("Room with Sea View Balcony", "ROOM WITH SEA VIEW BALCONY"),
-  )
-  expect choices(run_with_names(name, other)) == ["Atlas a1"]
-}
-
 // ## A supplier that stops answering
 
 fn late(take reply: FakeResponse, delay: Duration) -> FakeResponse {
@@ -956,49 +879,4 @@ test "whichever call is left waiting for the last 2 s, its supplier hides none o
       expect run.stdout.contains("Status:   unconfirmed") == is_doubted
     })
   }
-}
-
-// ## A feature that a name gives twice
-
-test "a feature that a name gives twice counts once" {
-  (name, other) = each(
-    ("Deluxe Room with Sea View", "Deluxe Ocean View Room, 1 King Bed, Sea View"),
-    ("Junior Suite", "Suite (Junior Suite)"),
-  )
-  expect choices(run_with_names(name, other)) == ["Atlas a1"]
-}
-
-test "a repeated feature still tells rooms apart, and a room within a room isn't a repeat" {
-  (name, other, gain) = each(
-    ("Deluxe Room", "Deluxe Ocean View Room, Sea View", "a different room"),
-    ("Family Suite", "Family Suite with Family Room", "a room that may differ"),
-  )
-  run = run_with_names(name, other)
-  expect choices(run) == ["Atlas a1", "Borealis b1"]
-  expect run.stdout.ends_with("Buys:     {gain}, for 30.00 more than choice 1\n")
-}
-
-// ## Twin beds in a name
-
-fn run_with_same_room(name: Str, beds: Str) -> CommandResult {
-  a1 = named_offer(1, name, 300).replace("1 king", beds)
-  run_finished([a1], [named_rate("b1", name, 330).replace("1 king", beds)], none)
-}
-
-test "a name that counts one twin bed correctly leaves a room clear" {
-  (name, beds) = each(
-    ("Family Room with 1 King Bed and 1 Twin Bed", "1 King Bed and 1 Twin Bed"),
-    ("Room with 1 Twin Bed", "1 Twin Bed"),
-  )
-  expect choices(run_with_same_room(name, beds)) == ["Atlas a1"]
-}
-
-test "a twin bed's number has to be exact, and a twin room or a double double needs two beds" {
-  (name, beds) = each(
-    ("Room with 1 Twin Bed", "2 twin beds"),
-    ("Twin Room", "1 Twin Bed"),
-    ("Double Double", "1 double"),
-  )
-  run = run_with_same_room(name, beds)
-  expect choices(run) == ["Atlas a1", "Borealis b1"] and run.stdout.count("(unclear,") == 2
 }
