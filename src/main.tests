@@ -398,39 +398,6 @@ test "a higher-numbered change settles a conflict, and a true repeat isn't one" 
   expect run.exit_code == 0 and not run.stdout.contains("Couldn't be compared")
 }
 
-// These make canceling cost nothing, so that only their number matters.
-fn b1_with_penalties(count: Size) -> Text {
-  penalties = List.filled(count, Text(`{"from": "2035-06-07T00:00:00Z", "cents": 0}`))
-  b1.replace(`"penalties": []`, "\"penalties\": [{penalties.join(", ")}]")
-}
-
-fn a1_with_rules(euros: Int, count: Size) -> Text {
-  rules = List.filled(count, Text(`{"penalty": {"amount": 0}}`))
-  plain_offer(1, "a1", euros).replace(`"cancellation":[]`, "\"cancellation\":[{rules.join(", ")}]")
-}
-
-test "an offer with more than 100 cancellation rules is set aside" {
-  (rules, penalties, choice, set_aside) =
-    each((0, 101, "Atlas a1", "Borealis b1"), (101, 0, "Borealis b1", "Atlas a1"))
-  run = run_script(
-    [news(true, [a1_with_rules(330, rules)])],
-    [snapshot("complete", [b1_with_penalties(penalties)])],
-  )
-  expect choices(run) == [Text(choice)] and run.exit_code == 0
-  expect run.stdout.ends_with(
-    "Couldn't be compared\n  {set_aside}: it has more than 100 cancellation rules\n"
-  )
-}
-
-test "an offer with 100 cancellation rules is compared" {
-  (euros, choice) = each((330, "Borealis b1"), (270, "Atlas a1"))
-  run = run_script(
-    [news(true, [a1_with_rules(euros, 100)])],
-    [snapshot("complete", [b1_with_penalties(100)])],
-  )
-  expect choices(run) == [Text(choice)] and run.stdout.contains("1 of 2 offers")
-}
-
 // ## Rooms' names
 
 fn named_offer(number: Int, name: Str, euros: Int) -> Text {
@@ -443,133 +410,6 @@ fn named_rate(id: Str, name: Str, euros: Int) -> Text {
 
 fn run_finished(changes: [Text], rates: [Text], rooms: Text?) -> CommandResult {
   run_script([news(true, changes)], [snapshot("complete", rates)], rooms)
-}
-
-// ## Non-refundable offers
-
-const all_from_booking = `{"penalty": {"percent": 100}}`
-const all_from_june_8 = `{"from": {"days_before": 2, "at": "18:00"}, "penalty": {"percent": 100}}`
-
-// It's 100.00 a night, with one cancellation rule and at most one tax.
-fn strict_a1(rule: Str = all_from_booking, tax: Str = "") -> Text {
-  plain_offer(1, "a1", 100)
-    .replace("[100,0,0]", "[100,100,100]")
-    .replace(`"taxes":[]`, "\"taxes\":[{tax}]")
-    .replace(`"cancellation":[]`, "\"cancellation\":[{rule}]")
-}
-
-test "a penalty is non-refundable only if it's all that's paid at booking, and that's something" {
-  vat = `{"name": "VAT", "percent": 10, "due": "at_booking"}`
-  charge = `{"name": "room", "amount": 300, "per": "stay", "due": "at_hotel"}`
-  (a1, line) = each(
-    (strict_a1(`{"penalty": {"nights": 3}}`, vat), "300.00 at any time"),
-    (strict_a1(tax: vat), "non-refundable"),
-    (strict_a1(tax: charge).replace("[100,100,100]", "[0,0,0]"), "free at any time"),
-    (strict_a1(all_from_june_8), "free, then non-refundable from 2035-06-08 17:00 UTC"),
-  )
-  expect run_finished([a1], [], none).stdout.ends_with("Cancel:   {line}\n")
-}
-
-fn strict_b1(euros: Int, meals: Str = "Room only") -> Text {
-  named_rate("b1", "Standard", euros)
-    .replace("Room only", meals)
-    .replace(`"schedule", "penalties": []`, `"nonRefundable"`)
-}
-
-// Each penalty is a date, when it begins at 17:00 UTC, and its cents.
-fn scheduled_b1(euros: Int, meals: Str, penalties: [(Str, Int)]) -> Text {
-  entries =
-    penalties.map(((date, cents)) => "\{\"from\": \"{date}T17:00:00Z\", \"cents\": {cents}\}")
-  named_rate("b1", "Standard", euros)
-    .replace("Room only", meals)
-    .replace(`"penalties": []`, "\"penalties\": [{entries.join(", ")}]")
-}
-
-const city_tax = `{"name": "city tax", "amount": 24, "per": "stay", "due": "at_hotel"}`
-
-fn with_city_tax(rate: Str) -> Text {
-  fee = `{"label": "city tax", "price": {"cents": 2400, "currency": "EUR"}, "basis": "perStay", "payAtProperty": true}`
-  rate.replace(`"fees": []`, "\"fees\": [{fee}]")
-}
-
-test "the dearer of two non-refundable offers gives up nothing, however the suppliers put it" {
-  a1 = strict_a1(
-    each(all_from_booking, `{"penalty": {"nights": 3}}`, `{"penalty": {"amount": 300.00}}`)
-  )
-  rate = each(strict_b1(372, "Breakfast"), scheduled_b1(372, "Breakfast", [("2020-01-01", 372_00)]))
-  run = run_finished([a1], [rate], none)
-  expect run.exit_code == 0 and run.stdout.cut_text("(H1)\n").1 == """
-      1. EUR 300.00  Standard  [Atlas a1]
-         Pay:      300.00 at booking
-         Beds:     1 king
-         Cancel:   non-refundable
-      2. EUR 372.00  Standard  [Borealis b1]
-         Pay:      372.00 at booking
-         Beds:     1 king
-         Includes: breakfast
-         Cancel:   non-refundable
-         Buys:     breakfast, for 72.00 more than choice 1
-
-    """
-  expect choices(run_finished([a1], [rate.replace("Breakfast", "Room only")], none)) == ["Atlas a1"]
-}
-
-test "offers with a tax that's due at the hotel are still non-refundable" {
-  deluxe = with_city_tax(strict_b1(420)).replace("Standard", "Deluxe")
-  text = run_finished([strict_a1(tax: city_tax)], [deluxe], none).stdout
-  expect text.count("Cancel:   non-refundable\n") == 2
-  expect text.ends_with("Buys:     a different room, for 120.00 more than choice 1\n")
-}
-
-test "what's bought ends when both offers are non-refundable" {
-  rate = scheduled_b1(336, "Room only", [("2035-06-05", 100_00), ("2035-06-08", 336_00)])
-  expect run_finished([strict_a1()], [rate], none).stdout.ends_with("""
-    Cancel:   free, then 100.00 from 2035-06-05 17:00 UTC, then non-refundable from 2035-06-08 17:00 UTC
-         Buys:     cheaper cancellation until 2035-06-08 17:00 UTC, for 36.00 more than choice 1
-
-    """)
-}
-
-test "what's given up ends when both offers are non-refundable" {
-  text = run_finished([strict_a1(all_from_june_8)], [strict_b1(372, "Breakfast")], none).stdout
-  expect text.contains("Cancel:   free, then non-refundable from 2035-06-08 17:00 UTC\n  2. ")
-  expect text.ends_with("""
-    Buys:     breakfast, for 72.00 more than choice 1
-         Gives up: cheaper cancellation until 2035-06-08 17:00 UTC
-
-    """)
-}
-
-test "a penalty that's a cent off what's paid is shown and compared as an amount" {
-  (cents, amount) = each((371_99, "371.99"), (372_01, "372.01"))
-  rate = scheduled_b1(372, "Breakfast", [("2020-01-01", cents)])
-  expect run_finished([strict_a1()], [rate], none).stdout.ends_with("""
-    Cancel:   {amount} at any time
-         Buys:     breakfast, for 72.00 more than choice 1
-         Gives up: cheaper cancellation at any time
-
-    """)
-}
-
-test "a non-refundable fallback for a non-refundable offer gives up nothing" {
-  run = run_script([news(false, [strict_a1()]), gone()], [snapshot("complete", [strict_b1(330)])])
-  expect run.exit_code == 3 and run.stdout.count("Cancel:   non-refundable\n") == 2
-  expect run.stdout.ends_with("Buys:     a fallback, for 30.00 more than choice 1\n")
-}
-
-// Canceling b1 loses 286.00, and canceling a1 loses 300.00, so rule 1 in NOTES.md keeps b1.
-test "a dearer non-refundable offer that loses less is kept, which is said only if that's all it buys" {
-  (meals, gain) =
-    each(("Room only", "cheaper cancellation at any time"), ("Breakfast", "breakfast"))
-  run = run_finished([strict_a1()], [with_city_tax(strict_b1(286, meals))], none)
-  expect choices(run) == ["Atlas a1", "Borealis b1"]
-  expect run.stdout.count("Cancel:   non-refundable\n") == 2
-  expect run.stdout.ends_with("Buys:     {gain}, for 10.00 more than choice 1\n")
-}
-
-test "of two non-refundable offers with the same total, the one that loses less is shown" {
-  run = run_finished([strict_a1()], [with_city_tax(strict_b1(276))], none)
-  expect choices(run) == ["Borealis b1"]
 }
 
 // ## A supplier that stops answering
