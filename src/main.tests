@@ -1,14 +1,11 @@
-// These tests run the real main against two fake suppliers, on a simulated network and clock. Each
-// test begins on 2027-03-01.
+// These tests follow one whole search through the real main, on a simulated network and clock that
+// begins on 2027-03-01. The tests of single subjects are in searches/.
 import server/scenarios {
   Behavior, CommandResult, FakeResponse, PeerRequest, Peers, checkpoint, run_command, set_peer,
-  set_peer_behavior, write_file,
+  set_peer_behavior,
 }
-import ./samples {
-  atlas_news, atlas_offered, atlas_terms, atlas_withdrawn, borealis_snapshot, borealis_terms,
-}
-
-import ./searches/fakes { with_suppliers }
+import ./samples { atlas_news, atlas_withdrawn, borealis_snapshot }
+import ./searches/fakes { Atlas, Borealis, with_suppliers }
 
 with scenarios
 
@@ -46,28 +43,58 @@ Suppliers is Peers {
 
 with Peers = Suppliers {}
 
+// It comes to 330.00 + 19.80 of VAT + 12.00 at the hotel.
+const a1 = Atlas {
+  room: "DLX KNG",
+  beds: "King",
+  board: "BB",
+  extras: ["wifi"],
+  price: 330,
+  first_night: 100,
+  child_rates: [`{"min_age": 0, "max_age": 11, "per_night": 10.50}`],
+  taxes: [
+    `{"name": "VAT", "percent": 6, "due": "at_booking"}`,
+    `{"name": "city tax", "amount": 2, "per": "guest_night", "min_age": 13, "due": "at_hotel"}`,
+  ],
+  rules: [
+    `{"from": {"days_before": 2, "at": "18:00"}, "penalty": {"nights": 1}}`,
+    `{"from": {"days_before": 0, "at": "18:00"}, "penalty": {"percent": 100}}`,
+  ],
+}
+
+// The same room. It comes to 340.00 + 12.00 at the hotel.
+const b1 = Borealis {
+  room: "Deluxe Room",
+  beds: "1 king bed",
+  meal_plan: "Breakfast included",
+  amenities: ["Free WiFi"],
+  price: 340,
+  children: `{"freeUnder": 3, "maxAge": 15, "centsPerNight": 1200}`,
+  fees: [
+    `{"label": "Tourist tax", "price": {"cents": 200, "currency": "EUR"}, "basis": "perPersonPerNight", "fromAge": 13, "payAtProperty": true}`,
+  ],
+  cancellation: `{"type": "schedule", "penalties": [{"from": "2027-03-27T19:00:00+01:00", "cents": 10000}]}`,
+}
+
 fn atlas_changes() -> List<Text> {
-  bargain = atlas_terms.replace("100.00", "10.00")
-  half_board = atlas_terms.replace("BB", "HB")
+  a2 = Atlas { ..a1, id: "a2", board: "HB" }
   [
-    atlas_offered(1, "bargain", bargain),
-    atlas_offered(2, "a1"),
-    atlas_offered(3, "a2", half_board),
+    Atlas { ..a1, id: "bargain", price: 240, first_night: 10 }.change(1),
+    a1.change(2),
+    a2.change(3),
     atlas_withdrawn(4, "bargain"),
-    atlas_offered(5, "a2", half_board.replace("120.00", "170.00")),
+    Atlas { ..a2, price: 380 }.change(5),
   ]
 }
 
 fn borealis_list(polls: Int, junk: [Text]) -> Text {
-  if polls > 2 {
-    return borealis_snapshot(2, "complete", [Text(borealis_terms)] + junk)
-  }
-
-  bargain = borealis_terms.replace("b1", "bargain").replace("34000", "900")
-  borealis_snapshot(1, "searching", [bargain] + junk)
+  if polls > 2 { return borealis_snapshot(2, "complete", [b1.rate()] + junk) }
+  borealis_snapshot(1, "searching", [Borealis { ..b1, id: "bargain", price: 9 }.rate()] + junk)
 }
 
 fn Suppliers.add_junk(edit self, entry: Str) { @junk.push(entry) }
+
+// ## The whole search
 
 const trip = "Lisbon --check-in 2027-03-29 --check-out 2027-04-01"
 
@@ -93,8 +120,6 @@ const whole_list = """
        Gives up: cheaper cancellation from 2027-03-29 17:00 UTC
 
   """
-
-// ## Tests
 
 test "it merges both suppliers' last word, and stops as soon as both have finished" {
   with_suppliers(() => {
@@ -149,6 +174,8 @@ test "children are counted in the totals" {
   })
 }
 
+// ## Slow and failing suppliers
+
 test "a supplier that hangs or fails costs neither the deadline nor the other's offers" {
   with_suppliers(() => {
     set_peer("borealis", each(:stall, :down, :drop, :status(503), :status(401)))
@@ -171,7 +198,7 @@ test "the deadline cuts both suppliers short, and what they had so far is shown"
 
 test "a supplier that takes 11 s to answer is heard" {
   with_suppliers(() => {
-    list = borealis_snapshot(1, "complete", [borealis_terms])
+    list = borealis_snapshot(1, "complete", [b1.rate()])
     set_peer_behavior("borealis", Behavior { body: list, delay: 11s })
     expect run_command(trip) == CommandResult { stdout: whole_list }
   })
@@ -230,6 +257,8 @@ test "flaky suppliers give the same list in the end" {
     expect simulate(only: [], () => run_command("{trip} --deadline 1h")).stdout == whole_list
   })
 }
+
+// ## The command line
 
 test "a bad command line or setting is refused before any call" {
   with_suppliers(() => {
