@@ -9,6 +9,10 @@ with scenarios
 
 const all_from_booking = `{"penalty": {"percent": 100}}`
 const all_from_june_8 = `{"from": {"days_before": 2, "at": "18:00"}, "penalty": {"percent": 100}}`
+
+const hundred_from_june_5 =
+  `{"from": {"days_before": 5, "at": "18:00"}, "penalty": {"amount": 100}}`
+
 const three_nights = `{"penalty": {"nights": 3}}`
 const city_tax = `{"name": "city tax", "amount": 24, "per": "stay", "due": "at_hotel"}`
 
@@ -65,6 +69,18 @@ test "offers with a tax that's due at the hotel are still non-refundable" {
   text = compare([a1], [b1]).stdout
   expect text.count("Cancel:   non-refundable\n") == 2
   expect text.ends_with("Buys:     a different room, for 120.00 more than choice 1\n")
+}
+
+test "two non-refundable offers get no warning, even if they take very different sums at booking" {
+  balance = `{"name": "balance", "amount": 270, "per": "stay", "due": "at_hotel"}`
+  a1 = Atlas { price: 30, taxes: [balance], rules: [all_from_booking] }
+  run = compare(
+    [a1],
+    [Borealis { price: 310, meal_plan: "Breakfast", cancellation: non_refundable }],
+  )
+  expect choices(run) == ["Atlas a1", "Borealis b1"]
+  expect run.stdout.count("Cancel:   non-refundable\n") == 2
+  expect run.stdout.ends_with("Buys:     breakfast, for 10.00 more than choice 1\n")
 }
 
 test "a non-refundable fallback for a non-refundable offer gives up nothing" {
@@ -126,6 +142,25 @@ test "a penalty that's a cent off what's paid is shown and compared as an amount
          Gives up: cheaper cancellation at any time
 
     """)
+}
+
+test "a choice can buy cheaper cancellation for a time, and give it up afterward" {
+  a1 = Atlas { rules: [hundred_from_june_5] }
+  run = compare([a1], [Borealis { cancellation: schedule([("2035-06-08", 200_00)]) }])
+  expect choices(run) == ["Atlas a1", "Borealis b1"] and run.stdout.ends_with("""
+    Buys:     cheaper cancellation from 2035-06-05 17:00 UTC until 2035-06-08 17:00 UTC, for 30.00 more than choice 1
+         Gives up: cheaper cancellation from 2035-06-08 17:00 UTC
+
+    """)
+}
+
+test "an offer is kept even if it's only cheaper to cancel after check-out" {
+  cancellation = schedule([("2035-06-05", 100_00), ("2035-06-20", 0)])
+  run = compare([Atlas { rules: [hundred_from_june_5] }], [Borealis { cancellation }])
+  expect choices(run) == ["Atlas a1", "Borealis b1"]
+    and run.stdout.ends_with(
+      "Buys:     cheaper cancellation from 2035-06-20 17:00 UTC, for 30.00 more than choice 1\n"
+    )
 }
 
 // ## The limit of 100 rules

@@ -4,6 +4,8 @@ import ./fakes { Atlas, Borealis, choices, compare }
 
 with scenarios
 
+// ## Denied meals
+
 test "a rate with no meals and the amenity breakfast doesn't hide the one with breakfast" {
   b1 = Borealis { price: 300, meal_plan: "No meals", amenities: ["Breakfast"] }
   expect compare([Atlas { price: 330, board: "BB" }], [b1]).stdout.cut_text("(H1)\n").1 == """
@@ -54,4 +56,26 @@ test "a denial is left out if no meal is promised" {
   a1 = Atlas { board: "RO", extras: ["Free WiFi"] }
   run = compare([a1], [Borealis { meal_plan: "No meals" }])
   expect choices(run) == ["Atlas a1"] and not run.stdout.contains("Terms:")
+}
+
+test "room only and no meals aren't the same terms" {
+  a1 = Atlas { board: "RO", extras: ["Dinner"] }
+  run = compare([a1], [Borealis { meal_plan: "No meals", amenities: ["Dinner"] }])
+  expect choices(run) == ["Atlas a1", "Borealis b1"]
+  expect run.stdout.cut_text("[Borealis b1]") is (first, some(second))
+    and first.contains(`Terms:    "room only"`)
+    and second.contains(`Terms:    "no meals"`)
+  expect run.stdout.ends_with("Buys:     terms that may differ, for 30.00 more than choice 1\n")
+}
+
+// ## Extras
+
+test "plain parking counts as free parking" {
+  run = compare([Atlas { extras: ["Parking"] }], [Borealis { amenities: ["Free parking"] }])
+  expect choices(run) == ["Atlas a1"] and run.stdout.contains("Includes: parking\n")
+}
+
+test "an extra with a price in an unknown currency counts as a benefit" {
+  run = compare([Atlas { extras: ["Parking 20 CHF"] }], [Borealis {}])
+  expect choices(run) == ["Atlas a1"] and run.stdout.contains("Includes: \"parking 20 chf\"\n")
 }

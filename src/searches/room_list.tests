@@ -154,6 +154,12 @@ test "the list needs a room's whole name, even with the beds that it repeats" {
   expect run.stdout.ends_with("\n  H1 Atlas: \"loft with sea view, 1 king bed\"\n")
 }
 
+test "the list tells a combining accent from a plain accented letter" {
+  rooms: Text = `[{"hotel": "H1", "room": "Garret", "atlas": ["Sótão"]}]`
+  (room, is_listed) = each(("Sótão", true), ("So\u{301}ta\u{303}o", false))
+  expect compare([Atlas { room }], [], rooms).stdout.contains("Garret") == is_listed
+}
+
 // ## Lists that are refused
 
 test "a bad list is refused before any call, with the file's name and what's wrong" {

@@ -40,6 +40,18 @@ test "a name that repeats its beds matches one that doesn't, and is printed whol
   expect choices(run) == ["Atlas a1"] and run.stdout.contains("300.00  {name}  [Atlas a1]")
 }
 
+test "a comma separates a view from a balcony, and smoking after a part is the room's" {
+  (name, other) = each(
+    ("Room, Balcony, Sea View", "Sea View Room with Balcony"),
+    ("Room, Terrace (Smoking)", "Smoking Room with Terrace"),
+  )
+  expect choices(compare_names(name, other)) == ["Atlas a1"]
+}
+
+test "a long dash is a word, so it's enough for a name" {
+  expect choices(compare_names("—", "—")) == ["Atlas a1"]
+}
+
 // ## Names that don't match
 
 test "a room isn't hidden by one that has its grade or its view on just a part" {
@@ -53,6 +65,16 @@ test "a room isn't hidden by one that has its grade or its view on just a part" 
   )
   run = compare_names(name, other)
   expect choices(run) == ["Atlas a1", "Borealis b1"] and not run.stdout.contains("unclear")
+  expect run.stdout.ends_with("Buys:     a room that may differ, for 30.00 more than choice 1\n")
+}
+
+test "a hyphen may not separate a view from a balcony, and a long dash isn't a hyphen" {
+  (name, other) = each(
+    ("Room - Sea View - Balcony", "Sea View Room with Balcony"),
+    ("Deluxe Room – Sea View", "Deluxe Room - Sea View"),
+  )
+  run = compare_names(name, other)
+  expect choices(run) == ["Atlas a1", "Borealis b1"]
   expect run.stdout.ends_with("Buys:     a room that may differ, for 30.00 more than choice 1\n")
 }
 
@@ -85,6 +107,11 @@ test "a room with no name hides no other" {
   expect choices(run) == ["Atlas a1", "Borealis b1"]
   expect run.stdout.contains("1. EUR 300.00  (no name)  [Atlas a1]")
   expect run.stdout.contains("Buys:     a room that may differ, for 30.00 more than choice 1")
+}
+
+test "a counted sofa, or a w/ that follows a bracket, makes a room unclear" {
+  room = each("King Room with a Sofa", "Deluxe (w/ Balcony)")
+  expect compare_names(room, room).stdout.count("(unclear,") == 2
 }
 
 // ## Beds

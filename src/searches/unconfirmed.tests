@@ -53,6 +53,22 @@ test "a supplier that's still searching, or that finished after some trouble, hi
   expect not run.stdout.contains("Status:")
 }
 
+test "a stale reply after an error counts as a recovery" {
+  run = Search {
+    atlas: [offers(true, [Atlas { price: 360 }])],
+    borealis: [
+      rates(false, [Borealis {}], revision: 5),
+      server_error(),
+      rates(false, [], revision: 2),
+    ],
+    deadline: 3s,
+  }.run()
+
+  expect run.exit_code == 3 and choices(run) == ["Borealis b1"]
+  expect run.stdout.contains("\nBorealis hadn't finished by the deadline.\n")
+  expect not run.stdout.contains("Status:")
+}
+
 test "a fallback comes first among what a choice buys" {
   b1 = Borealis { price: 300 }
   expired = FakeResponse { body: samples.borealis_snapshot(1, "expired", [b1.rate()]) }
