@@ -1,8 +1,7 @@
 // Reads a description of a room's beds, such as "1 king bed and a sofa bed", and checks the room's
 // name against it.
 import unicode
-
-pub type Bed = king | queen | double | single | sofa | bunk
+import ./bed_words { Bed }
 
 // Returns one item for each bed, in a fixed order. Returns none unless every word is understood,
 // since the word that isn't may be the one that matters, as in "1 king on request".
@@ -35,60 +34,36 @@ fn read_groups(description: Str, needs_numbers: Bool) -> List<Bed>? {
 
 // Reads the beds of one kind, as in "2 x single beds" or "king size".
 fn read_group(words: [Str], needs_number: Bool) -> (Size, Bed)? {
-  count = count_named(try words.first())
+  count = bed_words.count(try words.first())
   if count is none and needs_number { return none }
 
   var rest = if count is none { words } else { words[1..] }
   if count is not none and rest.first() == "x" { rest = rest[1..] }
 
-  name = try rest.first()
-  bed = try bed_named(name.trim_suffix("s"))
+  written = try rest.first()
+  word = try bed_words.read(written)
   ending = rest[1..]
   if ending is not [] | ["bed" | "beds"] | ["size" | "sized"] | ["size" | "sized", "bed" | "beds"] {
     return none
   }
 
   // Without a number, "twin" may be one bed or a pair, and a plural may be any number of them.
-  if count is none and (name == "twin" or name.ends_with("s") or ending.last() == "beds") {
-    return none
-  }
+  is_plural = bed_words.is_plural(written) or ending.last() == "beds"
+  if count is none and (word is :twin or is_plural) { return none }
 
   // A sofa needn't be a bed.
-  if name is "sofa" | "sofas" and ending.last() is not some("bed" | "beds") { return none }
+  if word is :sofa and ending.last() is not some("bed" | "beds") { return none }
 
-  (count else 1, bed)
-}
-
-// Reads a number in a room's name, where it may be larger than in a description of beds.
-pub fn number(word: Str) -> u32? { u32.of(try (count_named(word) else word.parse_digits(10))) }
-
-table count_named(word: Str) -> Size? {
-  "1" or "1x" or "one" or "a" => 1
-  "2" or "2x" or "two"        => 2
-  "3" or "3x" or "three"      => 3
-  "4" or "4x" or "four"       => 4
-  "5" or "5x" or "five"       => 5
-  "6" or "6x" or "six"        => 6
-  else                        => none
-}
-
-table bed_named(word: Str) -> Bed? {
-  "king" or "kng"             => :king
-  "queen" or "qn"             => :queen
-  "double" or "dbl" or "full" => :double
-  "single" or "sgl" or "twin" => :single
-  "sofa" or "sofabed"         => :sofa
-  "bunk"                      => :bunk
-  else                        => none
+  (count else 1, word.bed)
 }
 
 // Returns words such as "2 single + 1 sofa bed".
 pub fn describe(beds: [Bed]) -> Text {
-  beds.chunks_by(bed => bed).map(same => "{same.size} {same[0].title()}").join(" + ")
+  beds.chunks_by(bed => bed).map(same => "{same.size} {title(same[0])}").join(" + ")
 }
 
-fn Bed.title(self) -> Str {
-  if self is :sofa { "sofa bed" } else { @name }
+fn title(bed: Bed) -> Str {
+  if bed is :sofa { "sofa bed" } else { bed.name }
 }
 
 // ## The beds that a room's name promises
@@ -146,7 +121,7 @@ data Promise { bed: Bed, count: Int, is_numbered: Bool, is_bare: Bool }
 
 fn promise_at(words: [Text], at: Size) -> Promise? {
   word = words[at]
-  bed = try bed_named(word.trim_suffix("s"))
+  bed = (try bed_words.read(word)).bed
   given = number_before(words, at)
   noun = noun_after(words, at)
   is_plural = word.ends_with("s") or noun is some("beds")
@@ -164,7 +139,7 @@ fn promise_at(words: [Text], at: Size) -> Promise? {
 
 fn number_before(words: [Text], at: Size) -> u32? {
   before = words[..if words[..at].last() is some("x") { at - 1 } else { at }]
-  number(try before.last())
+  bed_words.count_in_name(try before.last())
 }
 
 fn noun_after(words: [Text], at: Size) -> read Text? {

@@ -1,7 +1,8 @@
 // Decides when two descriptions are of the same room. A missed match only leaves an extra choice in
 // the list, while a wrong one loses an offer, so every doubt counts against a match.
 import unicode
-import ./beds { Bed }
+import ./bed_words { Bed, BedWord }
+import ./beds
 
 // `name` and `bed_description` are in the supplier's words. `kind` is none if they don't say
 // clearly which room the guest will get.
@@ -99,7 +100,6 @@ const views: List<Text> = [
 
 const features: List<Text> = qualities + views + ["balcony", "terrace", "suite", "studio"]
 const room_words: List<Text> = ["room", "suite", "studio"]
-const bed_types: List<Text> = ["king", "queen", "double", "twin", "single"]
 
 // As in "Suite with Family Room", which isn't a "Family Suite".
 fn adds_a_room(words: [Text]) -> Bool {
@@ -150,16 +150,11 @@ table spelled_out(word: Str) -> Str {
   "jr"                     => "junior"
   "ste"                    => "suite"
   "rm"                     => "room"
-  "kng"                    => "king"
-  "qn"                     => "queen"
-  "dbl"                    => "double"
-  "twn"                    => "twin"
-  "sgl"                    => "single"
   "vw"                     => "view"
   "&"                      => "and"
   "seaview" or "oceanview" => "sea view"
   "nonsmoking"             => "non smoking"
-  else                     => word
+  else                     => bed_words.abbreviated_in_name(word)?.name else word
 }
 
 // Returns each feature once, in a fixed order, or none if a word is neither part of one nor a
@@ -197,20 +192,23 @@ fn as_terms(words: [Text]) -> List<Text> {
 // Whether a word says nothing, or only repeats the beds. Some depend on their place: "A" can name a
 // wing, and a "Standard Bed" or a "Single Bed" can be one bed in a shared room.
 fn is_filler(words: [Text], at: Size) -> Bool {
+  before = words[..at].last() else ""
   match words[at] {
-    "room" | "with" | "and" | "king" | "queen" | "double" | "twin" | "single" => true
-    "a" => words[..at].last() is some("with" | "and") and at + 1 < words.size
-    "size" => words[..at].last() is some("king" | "queen" | "double")
-    "bed" | "beds" => words[..at].last() is some("king" | "queen" | "double" | "twin" | "size")
-    else => false
+    "room" | "with" | "and" => true
+    "a" => before is "with" | "and" and at + 1 < words.size
+    "size" => BedWord.from_name(before)?.takes_size == true
+    "bed" | "beds" => before == "size" or BedWord.from_name(before)?.takes_bed == true
+    word => is_bed_type(word)
   }
 }
+
+fn is_bed_type(word: Str) -> Bool { BedWord.from_name(word)?.names_room == true }
 
 // Leaves out only a closing "room", and not where it's counted or means a dormitory to oneself.
 fn whole_name(words: [Text]) -> Text {
   if words is [.., before, "room"]
       and before is not "dormitory" | "dorm"
-      and beds.number(before) is none {
+      and bed_words.count_in_name(before) is none {
     return words[..words.size - 1].join(" ")
   }
 
@@ -267,7 +265,7 @@ fn title_size(terms: [Text]) -> Size {
   end + 1
 }
 
-fn names_a_room(term: Text) -> Bool { room_words.has(term) or bed_types.has(term) }
+fn names_a_room(term: Text) -> Bool { room_words.has(term) or is_bed_type(term) }
 
 fn role(terms: [Text], at: Size, title: Size) -> Role {
   match terms[at] {
@@ -280,8 +278,13 @@ fn role(terms: [Text], at: Size, title: Size) -> Role {
     term if qualities.has(term) => :quality
     // So is the "King" of "King Room".
     _ if terms.get(at + 1) is some(next) and room_words.has(next) => :other
-    "double" | "twin" | "single" | "size" => :bed_or_size
-    "king" | "queen" | "bed" | "beds" => :bed
+    "size" => :bed_or_size
+    "bed" | "beds" => :bed
+    term if BedWord.from_name(term) is some(word) => if word.fits_others {
+      :bed_or_size
+    } else {
+      :bed
+    }
     else => :other
   }
 }

@@ -353,7 +353,7 @@ test "a quality means one thing for the room, and another for each part of it" {
 
 const grade_words: List<Text> = ["Standard", "SUP.", "Deluxe", "Premium", "Family", "Accessible"]
 const view_words: List<Text> = ["Sea View", "Ocean-View", "garden vw", "City-VW"]
-const bed_words: List<Text> = ["King Bed", "King-Size Bed", "KNG Bed"]
+const king_beds: List<Text> = ["King Bed", "King-Size Bed", "KNG Bed"]
 const outdoor_words: List<Text> = ["Balcony", "Terrace"]
 
 // These go before and after the words that are added to a name.
@@ -375,7 +375,7 @@ fn pick(words: [Text], number: u8) -> Text { words[number % words.size] }
 // Each pair is a word and a part of the room that it can describe.
 fn described_parts(room: Str, picks: Picks) -> List<(Text, Text)> {
   (grade, view) = (pick(grade_words, picks[0]), pick(view_words, picks[1]))
-  (bed, outdoors) = (pick(bed_words, picks[2]), pick(outdoor_words, picks[3]))
+  (bed, outdoors) = (pick(king_beds, picks[2]), pick(outdoor_words, picks[3]))
   pairs: List<(Text, Text)> = [(grade, view), (grade, outdoors), (view, outdoors)]
 
   // A name with a second king may mean two beds, which would make the room unclear.
@@ -411,7 +411,7 @@ test "a word that's added to a part is never taken for the room's" (picks: Picks
   (before, after) = attachments[picks[5] % attachments.size]
   for (word, part) in described_parts(room, picks) {
     // A view that follows a bed, as in "King Bed - Sea View", is the room's.
-    if view_words.has(word) and bed_words.has(part) { continue }
+    if view_words.has(word) and king_beds.has(part) { continue }
 
     var additions: List<Text> = [" ({word})", " - {word}", " {word}"]
     if view_words.has(word) { additions.append([" with {word}", " with a {word}"]) }
@@ -424,7 +424,7 @@ test "a word that's added to a part is never taken for the room's" (picks: Picks
 test "a grade and a part that are both the room's match, however they're punctuated" (
   picks: Picks,
 ) {
-  (grade, bed) = (pick(grade_words, picks[0]), pick(bed_words, picks[1]))
+  (grade, bed) = (pick(grade_words, picks[0]), pick(king_beds, picks[1]))
   part = pick(view_words + outdoor_words, picks[2])
   room = pick(["Room", "King Room", "Double Room"], picks[3])
   for (before, after) in attachments {
