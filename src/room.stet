@@ -3,6 +3,7 @@
 import unicode
 import ./bed_words { Bed, BedWord }
 import ./beds
+import ./named_beds
 
 // `name` and `bed_description` are in the supplier's words. `kind` is none if they don't say
 // clearly which room the guest will get.
@@ -57,7 +58,9 @@ fn kind_of(written_name: Str, bed_description: Str) -> Kind? {
 
   // A name such as "-" says no more than a blank one.
   if words.all(word => word.is_blank()) { return none }
-  if words.any(word => hedges.has(word)) or beds.are_contradicted(found, words) { return none }
+  if words.any(word => hedges.has(word)) or named_beds.are_contradicted(found, words) {
+    return none
+  }
 
   // An unknown word may depend on its neighbors, as in "balcony, no sea view", so a name that has
   // one only matches a name with the same words in the same order. So does one that describes a
