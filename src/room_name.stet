@@ -1,7 +1,7 @@
 // Reads what a room's name says about the room.
-import unicode
 import ./bed_words { Bed, BedWord }
 import ./beds
+import ./name_words
 import ./named_beds
 
 pub type Meaning =
@@ -13,8 +13,8 @@ pub fn read(written: Str, found: List<Bed>) -> Meaning? {
   claim if written.is_blank() { result is none }
 
   if written.is_blank() { return none }
-  name = without_repeated_beds(written, found)
-  words = plain_words(name)
+  name = name_words.split(without_repeated_beds(written, found))
+  words = name.words
 
   // A name such as "-" says no more than a blank one.
   if words.all(word => word.is_blank()) { return none }
@@ -26,7 +26,7 @@ pub fn read(written: Str, found: List<Bed>) -> Meaning? {
   // words matters. So it does if they describe a part of the room.
   if known_features(words) is some(known)
       and not adds_a_room(words)
-      and not describes_a_part(name) {
+      and not name.readings().any(reading => has_described_part(reading)) {
     return Meaning.features(known)
   }
 
@@ -67,56 +67,6 @@ const room_words: List<Text> = ["room", "suite", "studio"]
 fn adds_a_room(words: [Text]) -> Bool {
   joint = words.find_where(word => word is "with" | "and") else return false
   words[joint..].any(word => room_words.has(word))
-}
-
-fn plain_words(name: Str) -> List<Text> {
-  text = " {unicode.lower(name)} ".replace(" w/o ", " without ").replace(" w/", " with ")
-  var words =
-    spaced(text).words().list().flat_map(word => spelled_out(word).words().map(each => Text(each)))
-
-  // Only a view is the same of either. A hotel can have both an Ocean Wing and a Sea Wing.
-  for at in 1..words.size {
-    if words[at - 1] == "ocean" and words[at] == "view" { words[at - 1] = "sea" }
-  }
-
-  words
-}
-
-// Drops the marks that only separate words, and makes each other mark a word of its own, so that it
-// can't hide the word beside it.
-fn spaced(text: Str) -> Text {
-  chars = text.char_list()
-  var out = ""
-  for at, c in chars {
-    is_in_number = c is '-' | '.' and chars.get(at + 1) is some('0'..='9')
-    if c is 'a'..='z' | '\'' | '’' {
-      out.push_char(c)
-    } else if c.is_space() or (c is ',' | '-' | '(' | ')' | '.' and not is_in_number) {
-      out.push(' ')
-    } else if unicode.is_punctuation_or_symbol(c) {
-      out.add(" {c} ")
-    } else {
-      out.push_char(c)
-      if c.is_digit() and chars.get(at + 1) is some('a'..='z') { out.push(' ') }  // as in 2QN
-    }
-  }
-
-  out
-}
-
-table spelled_out(word: Str) -> Str {
-  "std"                    => "standard"
-  "sup"                    => "superior"
-  "dlx"                    => "deluxe"
-  "exec"                   => "executive"
-  "jr"                     => "junior"
-  "ste"                    => "suite"
-  "rm"                     => "room"
-  "vw"                     => "view"
-  "&"                      => "and"
-  "seaview" or "oceanview" => "sea view"
-  "nonsmoking"             => "non smoking"
-  else                     => bed_words.abbreviated_in_name(word)?.name else word
 }
 
 // Returns each feature once, in a fixed order, or none if a word is neither part of one nor a
@@ -179,16 +129,6 @@ fn whole_name(words: [Text]) -> Text {
 
 // ## Words about a part of the room
 
-// Whether a grade or a view stands next to a bed, a view, a balcony or a terrace. A comma always
-// separates two words. Another mark may or may not, so the name is also read with each as a comma.
-fn describes_a_part(name: Str) -> Bool {
-  // A hyphen inside a feature separates nothing.
-  text = unicode.lower(name).replace("-view", " view").replace("-vw", " vw").replace("non-", "non ")
-  has_described_part(text) or [" - ", "-", ".", "(", ")"].any(mark => {
-    text.contains(mark) and has_described_part(text.replace(mark, ","))
-  })
-}
-
 type Role =
   | grade
   | quality  // only about a part that it comes before: "Non-Smoking", or the title's grade again
@@ -199,8 +139,9 @@ type Role =
   | link
   | other
 
-fn has_described_part(name: Str) -> Bool {
-  var terms = as_terms(plain_words(name.replace(",", " and "))).filter(term => term != "a")
+// Whether a grade or a view stands next to a bed, a view, a balcony or a terrace.
+fn has_described_part(words: [Text]) -> Bool {
+  var terms = as_terms(words).filter(term => term != "a")
   terms.dedup()
   title = title_size(terms)
   roles = List.filled_by(terms.size, at => role(terms, at, title))
