@@ -22,15 +22,18 @@ Perk is Shown {
 // just as well be a benefit, such as "No deposit", so it's neither a perk nor the lack of one.
 pub data Inclusions { perks: List<Perk>, caveats: List<Text> }
 
+// Says that some known meals or extras are left out, and nothing else.
+data Denial { shown_as: Text, denied: List<Perk> }
+
 // Each phrase is a meal plan or an extra, such as "HB" or "Free WiFi".
 pub fn read(phrases: [Text]) -> Inclusions {
-  var perks = List<Perk>(), caveats = List<Text>()
+  var perks = List<Perk>(), denials = List<Denial>(), caveats = List<Text>()
   for phrase in phrases {
     wording = unicode.words(unicode.lower(phrase)).join(" ")
     if named(wording) is some(known) {
       for perk in known { perks.push_unique(perk) }
-    } else if denial_of_all_meals(wording) is some(denial) {
-      caveats.push_unique(denial)
+    } else if as_denial(wording) is some(denial) {
+      denials.push_unique(denial)
     } else if is_caveat(wording) {
       caveats.push_unique(wording)
     } else {
@@ -39,8 +42,71 @@ pub fn read(phrases: [Text]) -> Inclusions {
   }
 
   // "No breakfast" adds nothing, unless some other phrase has promised breakfast.
-  caveats.retain(wording => denied(wording)?.any(perk => is_promised(perk, perks)) else true)
+  for denial in denials {
+    if denial.denied.any(perk => is_promised(perk, perks)) { caveats.push(denial.shown_as) }
+  }
+
   Inclusions { perks, caveats: caveats.sorted() }
+}
+
+// ## Known meals and extras
+
+const meal_plans: List<(Text, List<Perk>)> = [
+  ("breakfast", [:breakfast]),
+  ("lunch", [:lunch]),
+  ("dinner", [:dinner]),
+  ("half board", [:breakfast, :dinner]),
+  ("full board", [:breakfast, :lunch, :dinner]),
+  ("all inclusive", [:breakfast, :lunch, :dinner, :drinks]),
+]
+
+// What the wording includes, if it's just the name of a meal plan or a known extra.
+fn named(wording: Str) -> List<Perk>? {
+  match usual_name(bare_name(wording)) {
+    "" => []
+    "wifi" => [:wifi]
+    "parking" => [:parking]
+    name => meal_plans.first_where(((plan, _)) => plan == name)?.1
+  }
+}
+
+// Leaves out what doesn't change which thing is meant, so that "free half-board" and "half board
+// included" can both be looked up as "half board".
+fn bare_name(wording: Str) -> Text {
+  wording.replace("-", " ").trim_prefix("free ").trim_suffix(" included")
+}
+
+table usual_name(name: Str) -> Str {
+  "ro"                           => "room only"
+  "bb" or "bed and breakfast" or "bed & breakfast" => "breakfast"
+  "hb" or "breakfast and dinner" => "half board"
+  "fb"                           => "full board"
+  "ai"                           => "all inclusive"
+  "wi fi"                        => "wifi"
+  else                           => name
+}
+
+// ## Wording that takes something away
+
+fn as_denial(wording: Str) -> Denial? {
+  name = usual_name(bare_name(wording))
+  if name is "room only" | "no meals" {
+    return Denial { shown_as: name, denied: [:breakfast, :lunch, :dinner] }
+  }
+
+  subject = wording.strip_prefix("no ")
+    else wording.strip_prefix("without ")
+    else wording.strip_suffix(" not included")
+  Denial { denied: try named(try subject), shown_as: wording }
+}
+
+// "Buffet breakfast" can't stand in for breakfast, but it does promise it.
+fn is_promised(wanted: Perk, perks: [Perk]) -> Bool {
+  perks.any(perk => {
+    :other(wording) = perk else return perk == wanted
+    text = bare_name(wording)
+    meal_plans.any(((plan, meals)) => text.contains(plan) and meals.has(wanted))
+  })
 }
 
 const caveat_words: List<Text> = [
@@ -54,54 +120,4 @@ const not_letters = ascii_set_where(c => c is not 'a'..='z')
 fn is_caveat(wording: Str) -> Bool {
   wording.split_in(not_letters).any(word => caveat_words.has(word))
     or caveat_marks.any(mark => wording.contains(mark))
-}
-
-// The known meals or extras that the wording says are left out, if that's all that it says.
-fn denied(wording: Str) -> List<Perk>? {
-  if denial_of_all_meals(wording) is not none { return [:breakfast, :lunch, :dinner] }
-  subject = wording.strip_prefix("no ")
-    else wording.strip_prefix("without ")
-    else wording.strip_suffix(" not included")
-  named(try subject)
-}
-
-// Returns the denial as it's shown.
-fn denial_of_all_meals(wording: Str) -> Text? {
-  match essence(wording) {
-    "ro" | "room only" => "room only"
-    "no meals" => "no meals"
-    else => none
-  }
-}
-
-const meal_names: List<Text> = [
-  "breakfast", "lunch", "dinner", "half board", "full board", "all inclusive",
-]
-
-// "Buffet breakfast" can't stand in for breakfast, but it does promise it.
-fn is_promised(wanted: Perk, perks: [Perk]) -> Bool {
-  perks.any(perk => {
-    :other(wording) = perk else return perk == wanted
-    text = essence(wording)
-    meal_names.any(name => text.contains(name) and named(name)?.has(wanted) == true)
-  })
-}
-
-fn essence(wording: Str) -> Text {
-  wording.replace("-", " ").trim_prefix("free ").trim_suffix(" included")
-}
-
-fn named(wording: Str) -> List<Perk>? {
-  match essence(wording) {
-    "" => []
-    "bb" | "breakfast" | "bed and breakfast" | "bed & breakfast" => [:breakfast]
-    "hb" | "half board" | "breakfast and dinner" => [:breakfast, :dinner]
-    "fb" | "full board" => [:breakfast, :lunch, :dinner]
-    "ai" | "all inclusive" => [:breakfast, :lunch, :dinner, :drinks]
-    "lunch" => [:lunch]
-    "dinner" => [:dinner]
-    "wifi" | "wi fi" => [:wifi]
-    "parking" => [:parking]
-    else => none
-  }
 }
