@@ -24,7 +24,10 @@ data Search is Json { id: Text }
 data Reply is Json { done: Bool, changes: List<RawJson> }
 
 type Entry = offer(Offered) | withdrawal(Heading)
+
+// What Atlas calls `terms` is all of the offer's details, and not just what's printed under Terms.
 data Offered { number: ChangeNumber, id: Text, terms: RawJson }
+
 Entry is Json { tag = :member("type") }
 
 // What every entry has, whatever its type.

@@ -1,4 +1,4 @@
-import ./samples { atlas_news, atlas_offered, atlas_terms, atlas_withdrawn, stay_with }
+import ./samples { atlas_news, atlas_offered, atlas_details, atlas_withdrawn, stay_with }
 
 // Atlas starts the search, and then gives these replies.
 fn fake(replies: List<web.SendResult>) -> web.FakeHttp {
@@ -98,7 +98,7 @@ test "a change numbered 0 isn't passed over in silence" {
 test "a withdrawal or a replacement after a gap still ends the old offer" {
   var http = fake([
     news(false, [atlas_offered(1, "a"), atlas_offered(2, "b"), atlas_offered(3, "c")]),
-    news(true, [atlas_withdrawn(5, "a"), atlas_offered(6, "b", atlas_terms.replace("BB", "RO"))]),
+    news(true, [atlas_withdrawn(5, "a"), atlas_offered(6, "b", atlas_details.replace("BB", "RO"))]),
   ])
   findings = run(edit http, 700ms)
   expect findings.ids() == ["b", "c"] and findings.book.offers()[0].perks == [:wifi]
@@ -126,11 +126,11 @@ test "a change that names its offer ends the old one, even if the rest can't be 
 test "a change that comes again in another layout or order is only a repeat" {
   (charge, rule) =
     (`{"name": "fee", "amount": 1, "per": "stay", "due": "at_hotel"}`, `{"penalty": {"amount": 5}}`)
-  first = atlas_terms
+  first = atlas_details
     .replace(`"wifi"`, `"wifi", "parking"`)
     .replace(`"taxes": [`, "\"taxes\": [{charge}, ")
     .replace(`"cancellation": [`, "\"cancellation\": [{rule}, ")
-  again = atlas_terms
+  again = atlas_details
     .replace(`"wifi"`, `"Free parking", "wifi"`)
     .replace(`"at_hotel"}`, "\"at_hotel\"\}, {charge}")
     .replace(`100}}`, "100\}\}, {rule}")
@@ -142,9 +142,12 @@ test "a change that comes again in another layout or order is only a repeat" {
 }
 
 test "a repeated change that can't be priced keeps its own reason" {
-  terms = atlas_terms.replace("100.00", `"free"`)
+  details = atlas_details.replace("100.00", `"free"`)
   var http = fake([
-    news(true, [atlas_offered(1, "a", terms), atlas_offered(1, "a", samples.padded(terms, ""))]),
+    news(true, [
+      atlas_offered(1, "a", details),
+      atlas_offered(1, "a", samples.padded(details, "")),
+    ]),
   ])
   expect run(edit http).book.unusable() is [("a", reason)] and reason.contains("nightly_rates")
 }
@@ -164,7 +167,7 @@ fn entry(history: [Event], number: Number) -> Text {
   if number == 0 { return `{"type": "withdrawal"}` }
   event = history[number - 1]
   if event.is_withdrawal { return atlas_withdrawn(number, event.id.name) }
-  atlas_offered(number, event.id.name, atlas_terms.replace("Miramar", "{number}"))
+  atlas_offered(number, event.id.name, atlas_details.replace("Miramar", "{number}"))
 }
 
 test "each offer stands as the latest change that was heard left it" (
@@ -208,7 +211,7 @@ fn Notice.entry(self) -> Text {
   match @content {
     :withdrawal => atlas_withdrawn(@number, @id.name)
     :breakfast => atlas_offered(@number, @id.name)
-    :half_board => atlas_offered(@number, @id.name, atlas_terms.replace("BB", "HB"))
+    :half_board => atlas_offered(@number, @id.name, atlas_details.replace("BB", "HB"))
     :unreadable =>
       json.object().put("type", "offer").put("number", @number).put("id", @id.name).finish()
   }

@@ -13,7 +13,7 @@ import ./room { Room }
 import ./stay { Stay }
 
 // `taxes` and `cancellation` have no default, so that silence is never taken to mean "free".
-data Terms is Json {
+data Details is Json {
   hotel: Property,
   room: Text,
   beds: Text?,
@@ -60,10 +60,10 @@ Flaw is Shown {
 }
 
 pub fn read(id: Str, source: Str, stay: Stay) -> Listing {
-  :priced(json.decode<Terms>(source).offer(id, stay) catch e { return :unusable("{e}") })
+  :priced(json.decode<Details>(source).offer(id, stay) catch e { return :unusable("{e}") })
 }
 
-fn Terms.offer(self, id: Str, stay: Stay) -> Offer {
+fn Details.offer(self, id: Str, stay: Stay) -> Offer {
   cancellation.require_few_rules(@cancellation.size)
   stay.require_currency(@currency)
   if @nightly_rates.size != stay.nights() { fail Flaw.wrong_nights }
@@ -87,7 +87,7 @@ fn Terms.offer(self, id: Str, stay: Stay) -> Offer {
     hotel: Hotel { code: @hotel.code, name: @hotel.name },
     room: Room(@room, @beds else ""),
     perks: included.perks,
-    caveats: included.caveats,
+    terms: included.terms,
     price: full_price,
     hotel_charges: quote.hotel_charges(),
     policy: Policy {
@@ -96,7 +96,7 @@ fn Terms.offer(self, id: Str, stay: Stay) -> Offer {
   }
 }
 
-fn Terms.first_nights(self, count: Size) -> Cents {
+fn Details.first_nights(self, count: Size) -> Cents {
   var sum: Cents = 0
   for rate in @nightly_rates.first_items(count) {
     sum = money.to_cents(sum + money.from_written(rate, @currency))
@@ -121,7 +121,7 @@ fn Tax.charge(self, currency: Currency) -> Charge {
   Charge { name: @name, amount, due: @due }
 }
 
-fn Terms.step(self, rule: Rule, paid: Cents, check_in: time.Date) -> Step {
+fn Details.step(self, rule: Rule, paid: Cents, check_in: time.Date) -> Step {
   penalty = match (rule.penalty.nights, rule.penalty.percent, rule.penalty.amount) {
     (some(count), none, none) => @first_nights(count)
     (none, some(percent), none) => money.percent_of(paid, percent)

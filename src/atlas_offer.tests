@@ -1,15 +1,15 @@
 import ./price { Price }
-import ./samples { Minor, Trip, atlas_terms, date, moment, stay_with }
+import ./samples { Minor, Trip, atlas_details, date, moment, stay_with }
 
-fn priced(terms: Str, stay: Stay = stay_with([])) -> Offer {
-  match read("a1", terms, stay) {
+fn priced(details: Str, stay: Stay = stay_with([])) -> Offer {
+  match read("a1", details, stay) {
     :priced(found) => found
     :unusable(reason) => panic("{reason}")
   }
 }
 
 fn reason_after(before: Str, after: Str) -> Text {
-  if read("a1", atlas_terms.replace(before, after), stay_with([])) is :unusable(reason) {
+  if read("a1", atlas_details.replace(before, after), stay_with([])) is :unusable(reason) {
     return reason
   }
 
@@ -17,7 +17,7 @@ fn reason_after(before: Str, after: Str) -> Text {
 }
 
 test "an offer gets its room, meals and full price" {
-  found = priced(atlas_terms, stay_with([8]))
+  found = priced(atlas_details, stay_with([8]))
   expect found.room.is_same_as(Room("Deluxe", "1 king"))
   expect found.perks == [:breakfast, :wifi]
 
@@ -26,7 +26,7 @@ test "an offer gets its room, meals and full price" {
 }
 
 test "deadlines are in the hotel's time, across the change of its clocks on 28 March" {
-  expect priced(atlas_terms).policy.steps == [
+  expect priced(atlas_details).policy.steps == [
     Step { from: moment("2027-03-27T18:00:00Z"), penalty: 100_00 },
     Step { from: moment("2027-03-29T17:00:00Z"), penalty: 349_80 },
   ]
@@ -43,24 +43,25 @@ test "a time that the clocks skip or repeat is taken at its earlier reading" {
 }
 
 test "a penalty can be an amount, more nights than the stay has, or in force from booking" {
-  expect priced(atlas_terms.replace(`"nights": 1`, `"amount": 25.5`)).policy.steps[0].penalty
+  expect priced(atlas_details.replace(`"nights": 1`, `"amount": 25.5`)).policy.steps[0].penalty
     == 25_50
-  expect priced(atlas_terms.replace(`"nights": 1`, `"nights": 9`)).policy.steps[0].penalty == 330_00
+  expect priced(atlas_details.replace(`"nights": 1`, `"nights": 9`)).policy.steps[0].penalty
+    == 330_00
 
-  at_once = priced(atlas_terms.replace(`"from": {"days_before": 2, "at": "18:00"}, `, ""))
+  at_once = priced(atlas_details.replace(`"from": {"days_before": 2, "at": "18:00"}, `, ""))
   expect at_once.policy.penalty_at(moment("2020-01-01T00:00:00Z")) == 100_00
 }
 
 test "a rule with a deadline follows the one from booking, however long ago the deadline was" {
   days = each(30, 9_999, 99_999, 700_000)
-  terms = atlas_terms
+  details = atlas_details
     .replace(`"from": {"days_before": 2, "at": "18:00"}, `, "")
     .replace(`"days_before": 0`, "\"days_before\": {days}")
-  expect priced(terms).policy.penalty_at(samples.day(0)) == 349_80
+  expect priced(details).policy.penalty_at(samples.day(0)) == 349_80
 }
 
-test "an extra that may be a restriction is a caveat" {
-  expect priced(atlas_terms.replace("wifi", "No window")).caveats == ["no window"]
+test "an extra that may be a restriction is a term" {
+  expect priced(atlas_details.replace("wifi", "No window")).terms == ["no window"]
 }
 
 test "an unknown field in a penalty, or a null for an optional age, doesn't cost the offer" {
@@ -69,7 +70,7 @@ test "an unknown field in a penalty, or a null for an optional age, doesn't cost
 }
 
 test "an offer with no beds is priced, but unclear" {
-  expect priced(atlas_terms.replace(`"beds": "King",`, "")).room.kind is none
+  expect priced(atlas_details.replace(`"beds": "King",`, "")).room.kind is none
 }
 
 test "an offer that can't be totaled or compared says why" {
@@ -89,10 +90,10 @@ test "an offer that can't be totaled or compared says why" {
   expect reason_after(`"H1"`, `""`) == `"hotel.code": can't be blank`
 }
 
-test "no terms can cause a panic" (terms: Terms, nights: [Written; 3]) {
-  plausible = Terms {
-    ..terms,
-    hotel: Property { ..terms.hotel, time_zone: "Europe/Lisbon" },
+test "no details can cause a panic" (details: Details, nights: [Written; 3]) {
+  plausible = Details {
+    ..details,
+    hotel: Property { ..details.hotel, time_zone: "Europe/Lisbon" },
     currency: "EUR",
     nightly_rates: nights.map(rate => rate),
   }
@@ -100,7 +101,7 @@ test "no terms can cause a panic" (terms: Terms, nights: [Written; 3]) {
   _ = read("a1", json.encode(plausible), stay_with([8]))
 }
 
-// ## Drawn terms, written out as JSON, against a bill that's worked out from SUPPLIERS.md alone
+// ## Drawn details, written out as JSON, against a bill that's worked out from SUPPLIERS.md alone
 
 data Draft {
   place: Place,
@@ -260,7 +261,7 @@ fn Draft.cost_to_cancel(self, trip: Trip, paid: Int, when: Moment) -> Int {
   cost
 }
 
-test "drawn terms get the total and the penalties of a plain bill" (draft: Draft, trip: Trip) {
+test "drawn details get the total and the penalties of a plain bill" (draft: Draft, trip: Trip) {
   listing = read("a1", draft.source(trip), trip.stay())
   (at_booking, at_hotel) = draft.bill(trip) else {
     expect listing is :unusable(reason) and reason.contains("exactly one rate")

@@ -62,7 +62,7 @@ pub fn Book.apply(edit self, change: Change) {
 
   if change.number == @revision + 1 { @revision = change.number }
 
-  // A change has the offer's whole terms, so it needn't wait for the ones before it.
+  // A change has all of the offer's details, so it needn't wait for the ones before it.
   last = @last_number(change.id)
   if change.number < last { return }
   if change.number == last {

@@ -1,7 +1,7 @@
-import ./samples { borealis_snapshot, borealis_terms, stay_with }
+import ./samples { borealis_snapshot, borealis_rate, stay_with }
 
 fn snapshot(revision: Int, status: Str, ids: [Text]) -> web.SendResult {
-  rates = ids.map(id => borealis_terms.replace("b1", id))
+  rates = ids.map(id => borealis_rate.replace("b1", id))
   web.reply(200, borealis_snapshot(revision, status, rates))
 }
 
@@ -53,7 +53,7 @@ test "a reply over 64 MiB ends the polling, and what came before is kept" {
 }
 
 test "a list withdraws what it leaves out, even if part of it can't be read" {
-  whole = borealis_snapshot(2, "complete", [borealis_terms.replace("b1", "b")])
+  whole = borealis_snapshot(2, "complete", [borealis_rate.replace("b1", "b")])
   damaged = each(
     whole.replace(`"rates":[`, `"rates":[{"rateId": 7}, `),
     whole.replace(`"rates":[`, `"rates":[null, `),
@@ -82,7 +82,7 @@ fn Delivery.ids(self) -> List<Text> {
 
 // The rooms' name shows which delivery an offer came in.
 fn Delivery.reply(self, name: Str) -> web.SendResult {
-  var rates = @ids().map(id => borealis_terms.replace("b1", id).replace("Deluxe Room", name))
+  var rates = @ids().map(id => borealis_rate.replace("b1", id).replace("Deluxe Room", name))
   if @has_bad_rate { rates.insert(rates.size / 2, `{}`) }
   web.reply(
     200,

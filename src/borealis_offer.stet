@@ -71,7 +71,7 @@ fn Rate.offer(self, id: Str, hotel: Hotel, stay: Stay) -> Offer {
     hotel,
     room: Room(@room_name, @bedding else ""),
     perks: included.perks,
-    caveats: included.caveats,
+    terms: included.terms,
     price: full_price,
     hotel_charges: quote.hotel_charges(),
     policy: Policy { steps: @cancellation.steps(full_price.at_booking()) },

@@ -1,20 +1,20 @@
 import ./price { Price }
-import ./samples { Minor, Trip, borealis_terms, day, moment, stay_with }
+import ./samples { Minor, Trip, borealis_rate, day, moment, stay_with }
 import ./stay { ChildAge }
 
-fn listing(terms: Str, child_ages: List<ChildAge>) -> Listing {
-  read("b1", Hotel { code: "H1", name: "Miramar" }, terms, stay_with(child_ages))
+fn listing(source: Str, child_ages: List<ChildAge>) -> Listing {
+  read("b1", Hotel { code: "H1", name: "Miramar" }, source, stay_with(child_ages))
 }
 
-fn priced(terms: Str, child_ages: List<ChildAge> = []) -> Offer {
-  match listing(terms, child_ages) {
+fn priced(source: Str, child_ages: List<ChildAge> = []) -> Offer {
+  match listing(source, child_ages) {
     :priced(found) => found
     :unusable(reason) => panic("{reason}")
   }
 }
 
 test "an offer gets its room, meals, full price and penalties" {
-  found = priced(borealis_terms, [2, 3, 13])
+  found = priced(borealis_rate, [2, 3, 13])
   expect found.room.is_same_as(Room("DLX KNG", "King"))
   expect found.perks == [:breakfast, :wifi]
 
@@ -25,25 +25,25 @@ test "an offer gets its room, meals, full price and penalties" {
 
 test "a fee is counted on its basis, and is paid when it says" {
   (basis, cents) = each(("perStay", 2_00), ("perNight", 6_00), ("perPerson", 4_00))
-  terms = borealis_terms.replace("perPersonPerNight", basis).replace("true", "false")
-  expect priced(terms).price == Price { total: 340_00 + cents, at_hotel: 0 }
+  source = borealis_rate.replace("perPersonPerNight", basis).replace("true", "false")
+  expect priced(source).price == Price { total: 340_00 + cents, at_hotel: 0 }
 }
 
 test "canceling a non-refundable offer loses what was paid, but not the hotel's charges" {
-  terms = borealis_terms.replace("schedule", "nonRefundable")
-  expect priced(terms).policy.penalty_at(day(0)) == 340_00
+  source = borealis_rate.replace("schedule", "nonRefundable")
+  expect priced(source).policy.penalty_at(day(0)) == 340_00
 }
 
 test "an offer that can't be totaled or compared says why" {
-  expect listing(borealis_terms, [16])
+  expect listing(borealis_rate, [16])
     == :unusable("it doesn't have exactly one rate for a child aged 16")
-  expect listing(borealis_terms.replace(`"children"`, `"other"`), [0])
+  expect listing(borealis_rate.replace(`"children"`, `"other"`), [0])
     == :unusable("it doesn't have exactly one rate for a child aged 0")
-  expect listing(borealis_terms.replace(`200, "currency": "EUR"`, `200, "currency": "GBP"`), [])
+  expect listing(borealis_rate.replace(`200, "currency": "EUR"`, `200, "currency": "GBP"`), [])
     == :unusable("it has an amount in GBP")
-  expect listing(borealis_terms.replace(`"fees"`, `"other"`), []) == :unusable(`"fees": is needed`)
-  expect listing(borealis_terms.replace("34000", "-1"), []) is :unusable(_)
-  expect listing(borealis_terms.replace("schedule", "askTheHotel"), []) is :unusable(_)
+  expect listing(borealis_rate.replace(`"fees"`, `"other"`), []) == :unusable(`"fees": is needed`)
+  expect listing(borealis_rate.replace("34000", "-1"), []) is :unusable(_)
+  expect listing(borealis_rate.replace("schedule", "askTheHotel"), []) is :unusable(_)
 }
 
 test "no rate can cause a panic" (rate: Rate, child_ages: List<ChildAge>) {
@@ -85,7 +85,7 @@ fn amount(cents: Int, trip: Trip) -> Text {
 }
 
 fn Draft.source(self, trip: Trip) -> Text {
-  terms = match @penalties {
+  cancellation = match @penalties {
     none => json.object().put("type", "nonRefundable")
     some(penalties) => json.object()
       .put("type", "schedule")
@@ -97,7 +97,7 @@ fn Draft.source(self, trip: Trip) -> Text {
     .put("mealPlan", "Room only")
     .raw("price", amount(@cents, trip))
     .raw_list("fees", @fees.map(fee => fee.source(trip)))
-    .raw("cancellation", terms.finish())
+    .raw("cancellation", cancellation.finish())
 
   children = @children else return rate.finish()
   ages = json.object().put("freeUnder", children.free_under).put("maxAge", children.max_age)

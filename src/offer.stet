@@ -20,7 +20,7 @@ pub data Offer {
   hotel: Hotel,
   room: Room,
   perks: List<Perk>,
-  caveats: List<Text> = [],  // in a fixed order
+  terms: List<Text> = [],  // in a fixed order
   price: Price,
   hotel_charges: List<Text> = [],  // the names of the charges that the hotel collects
   policy: Policy,
@@ -52,7 +52,7 @@ fn Offer.covers(self, other: Offer, now: Moment) -> Bool {
     and @room.is_same_as(other.room)
     and @hotel.code == other.hotel.code
     and other.perks.all(perk => @perks.has(perk))
-    and @caveats == other.caveats
+    and @terms == other.terms
     and @policy.is_never_costlier(other.policy, now)
 }
 
@@ -82,7 +82,7 @@ pub spec fn is_as_good(offer: Offer, other: Offer, now: Moment) -> Bool {
     and is_same_room(offer.room, other.room)
     and offer.price.total <= other.price.total
     and (every perk in other.perks { offer.perks.has(perk) })
-    and offer.caveats == other.caveats
+    and offer.terms == other.terms
     and cancellation.never_costlier(offer.policy, other.policy, now)
 }
 

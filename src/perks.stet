@@ -18,24 +18,24 @@ Perk is Shown {
   }
 }
 
-// A caveat is wording that may take something away or charge for it, such as "No window". It may
+// A term is wording that may take something away or charge for it, such as "No window". It may
 // just as well be a benefit, such as "No deposit", so it's neither a perk nor the lack of one.
-pub data Inclusions { perks: List<Perk>, caveats: List<Text> }
+pub data Inclusions { perks: List<Perk>, terms: List<Text> }
 
 // Says that some known meals or extras are left out, and nothing else.
 data Denial { shown_as: Text, denied: List<Perk> }
 
 // Each phrase is a meal plan or an extra, such as "HB" or "Free WiFi".
 pub fn read(phrases: [Text]) -> Inclusions {
-  var perks = List<Perk>(), denials = List<Denial>(), caveats = List<Text>()
+  var perks = List<Perk>(), denials = List<Denial>(), terms = List<Text>()
   for phrase in phrases {
     wording = unicode.words(unicode.lower(phrase)).join(" ")
     if named(wording) is some(known) {
       for perk in known { perks.push_unique(perk) }
     } else if as_denial(wording) is some(denial) {
       denials.push_unique(denial)
-    } else if is_caveat(wording) {
-      caveats.push_unique(wording)
+    } else if is_term(wording) {
+      terms.push_unique(wording)
     } else {
       perks.push_unique(:other(wording))
     }
@@ -43,10 +43,10 @@ pub fn read(phrases: [Text]) -> Inclusions {
 
   // "No breakfast" adds nothing, unless some other phrase has promised breakfast.
   for denial in denials {
-    if denial.denied.any(perk => is_promised(perk, perks)) { caveats.push(denial.shown_as) }
+    if denial.denied.any(perk => is_promised(perk, perks)) { terms.push(denial.shown_as) }
   }
 
-  Inclusions { perks, caveats: caveats.sorted() }
+  Inclusions { perks, terms: terms.sorted() }
 }
 
 // ## Known meals and extras
@@ -109,15 +109,15 @@ fn is_promised(wanted: Perk, perks: [Perk]) -> Bool {
   })
 }
 
-const caveat_words: List<Text> = [
+const term_words: List<Text> = [
   "no", "not", "without", "excluded", "excluding", "excl", "shared", "paid", "payable", "extra",
   "surcharge", "supplement", "fee", "fees", "charge", "charges", "chargeable", "eur", "usd", "gbp",
 ]
 
-const caveat_marks: List<Text> = ["w/o", "€", "$", "£"]
+const term_marks: List<Text> = ["w/o", "€", "$", "£"]
 const not_letters = ascii_set_where(c => c is not 'a'..='z')
 
-fn is_caveat(wording: Str) -> Bool {
-  wording.split_in(not_letters).any(word => caveat_words.has(word))
-    or caveat_marks.any(mark => wording.contains(mark))
+fn is_term(wording: Str) -> Bool {
+  wording.split_in(not_letters).any(word => term_words.has(word))
+    or term_marks.any(mark => wording.contains(mark))
 }

@@ -32,11 +32,11 @@ test "a meal or an extra that's paid for or left out is never taken to be includ
   expect read([phrase]).perks == []
 }
 
-test "a caveat is kept, unless it only denies a meal or an extra that nothing promised" {
-  expect read(["RO", "Paid parking", "No window", "no  window"]).caveats
+test "a term is kept, unless it only denies a meal or an extra that nothing promised" {
+  expect read(["RO", "Paid parking", "No window", "no  window"]).terms
     == ["no window", "paid parking"]
-  expect read(["Breakfast not included", "No Wi-Fi"]) == Inclusions { perks: [], caveats: [] }
-  expect read(["Lunch not included", "FB"]).caveats == ["lunch not included"]
+  expect read(["Breakfast not included", "No Wi-Fi"]) == Inclusions { perks: [], terms: [] }
+  expect read(["Lunch not included", "FB"]).terms == ["lunch not included"]
 }
 
 // ## Drawn wording, whose meaning is known
@@ -73,7 +73,7 @@ fn Wording.contradicts(self, others: [Wording]) -> Bool {
 
 fn worded(total: Cents, wordings: [Wording]) -> Offer {
   included = read(wordings.map(wording => Text(wording.text)))
-  Offer { ..king("a", total), perks: included.perks, caveats: included.caveats }
+  Offer { ..king("a", total), perks: included.perks, terms: included.terms }
 }
 
 test "an offer that denies a meal never hides one that plainly includes it" (drawn: Wordings) {
@@ -89,6 +89,6 @@ test "an offer's terms are just the denials that its other wording contradicts" 
   for added in Wording.all {
     wordings = drawn + [added]
     terms = wordings.filter(each => each.contradicts(wordings)).map(each => Text(each.term))
-    expect worded(100, wordings).caveats == Set.of(terms).keys().sorted()
+    expect worded(100, wordings).terms == Set.of(terms).keys().sorted()
   }
 }

@@ -134,8 +134,8 @@ fn hotel_lines(
       lines.push(detail("Includes", choice.perks.map(perk => "{perk}").join(", ")))
     }
 
-    if not choice.caveats.is_empty() {
-      lines.push(detail("Terms", choice.caveats.map(wording => "\"{wording}\"").join(", ")))
+    if not choice.terms.is_empty() {
+      lines.push(detail("Terms", choice.terms.map(wording => "\"{wording}\"").join(", ")))
     }
 
     lines.push(detail("Cancel", penalties(choice, currency, now)))
@@ -209,7 +209,7 @@ fn advantage(found: Advantage) -> Text {
     :fallback => "a fallback"
     :other_room => "a different room"
     :maybe_other_room => "a room that may differ"
-    :other_caveats => "terms that may differ"
+    :other_terms => "terms that may differ"
     :perk(perk) => "{perk}"
     :cheaper_to_cancel(period) => "cheaper cancellation {during(period)}"
   }

@@ -6,7 +6,7 @@ import ./polling { Outcome }
 import ./price { Price }
 import ./room { Room }
 import ./room_list
-import ./samples { borealis_terms, day, king, moment, policy, stay_with }
+import ./samples { borealis_rate, day, king, moment, policy, stay_with }
 
 fn findings(offers: [Offer], outcome: Outcome = :finished) -> Findings {
   var book = Book()
@@ -169,11 +169,11 @@ test "a choice is called non-refundable on just the days when canceling loses wh
 
 // The first phrase is the meal plan, and the rest are amenities.
 fn rate(id: Str, cents: Int, phrases: [Text]) -> Offer {
-  terms = borealis_terms
+  source = borealis_rate
     .replace("34000", "{cents}")
     .replace(`"Breakfast included"`, json.quote(phrases[0]))
     .replace(`["Free WiFi"]`, json.encode(phrases[1..].map(phrase => phrase)))
-  match borealis_offer.read(id, Hotel { code: "H1", name: "Inn" }, terms, stay_with([])) {
+  match borealis_offer.read(id, Hotel { code: "H1", name: "Inn" }, source, stay_with([])) {
     :priced(found) => found
     :unusable(reason) => panic("{reason}")
   }
@@ -190,7 +190,7 @@ test "an offer with a restriction doesn't hide one without it" {
   expect compared([plan, restriction], [plan]).contains("[Borealis dear]")
 }
 
-test "a caveat is shown, and keeps a dearer offer too, since it may be a benefit" {
+test "a term is shown, and keeps a dearer offer too, since it may be a benefit" {
   text = compared(["Room only"], ["Room only", "No deposit"])
   expect text.contains(`Terms:    "no deposit"`)
   expect text.contains("Buys:     terms that may differ, for 20.00 more than choice 1")

@@ -74,7 +74,7 @@ pub fn listed(take room: Room, own_name: Text?) -> Room {
 pub fn moment(text: Str) -> Moment { time.parse(text) else panic("a test's time is valid") }
 
 // For the sample stay, it comes to 330.00 + 19.80 of VAT + 12.00 at the hotel.
-pub const atlas_terms = """
+pub const atlas_details = """
   \{"hotel": \{"code": "H1", "name": "Miramar", "time_zone": "Europe/Lisbon"\},
    "room": "DLX KNG", "beds": "King", "board": "BB", "extras": ["wifi"], "currency": "EUR",
    "nightly_rates": [100.00, 110.00, 120.00],
@@ -85,8 +85,8 @@ pub const atlas_terms = """
      \{"from": \{"days_before": 0, "at": "18:00"\}, "penalty": \{"percent": 100\}\}]\}
   """
 
-// The same room as in `atlas_terms`. It comes to 340.00 + 12.00 at the hotel.
-pub const borealis_terms = """
+// The same room as in `atlas_details`. It comes to 340.00 + 12.00 at the hotel.
+pub const borealis_rate = """
   \{"rateId": "b1", "roomName": "Deluxe Room", "bedding": "1 king bed",
    "mealPlan": "Breakfast included", "amenities": ["Free WiFi"],
    "price": \{"cents": 34000, "currency": "EUR"\},
@@ -97,12 +97,12 @@ pub const borealis_terms = """
      "penalties": [\{"from": "2027-03-27T19:00:00+01:00", "cents": 10000\}]\}\}
   """
 
-pub fn atlas_offered(number: Int, id: Str, terms: Str = atlas_terms) -> Text {
+pub fn atlas_offered(number: Int, id: Str, details: Str = atlas_details) -> Text {
   json.object()
     .put("type", "offer")
     .put("number", number)
     .put("id", id)
-    .raw("terms", terms)
+    .raw("terms", details)
     .finish()
 }
 

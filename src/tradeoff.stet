@@ -10,7 +10,7 @@ pub type Advantage =
   | fallback
   | other_room
   | maybe_other_room
-  | other_caveats
+  | other_terms
   | perk(Perk)
   | cheaper_to_cancel(Period)
 
@@ -63,7 +63,7 @@ pub fn of(choice: Offer, cheaper: [Offer], unconfirmed: [Supplier], now: Moment)
 
   var gains = fallback(choice, rival, unconfirmed)
     + room_change(choice, rival)
-    + caveat_change(choice, rival)
+    + terms_change(choice, rival)
     + advantages(choice, rival, now)
 
   // A non-refundable choice that takes less at booking loses less, so it's never dropped for its
@@ -89,8 +89,8 @@ fn room_change(choice: Offer, rival: Offer) -> List<Advantage> {
   if choice.room.surely_differs_from(rival.room) { [:other_room] } else { [:maybe_other_room] }
 }
 
-fn caveat_change(choice: Offer, rival: Offer) -> List<Advantage> {
-  if choice.caveats == rival.caveats { [] } else { [:other_caveats] }
+fn terms_change(choice: Offer, rival: Offer) -> List<Advantage> {
+  if choice.terms == rival.terms { [] } else { [:other_terms] }
 }
 
 fn advantages(offer: Offer, rival: Offer, now: Moment) -> List<Advantage> {
