@@ -61,7 +61,7 @@ pub fn search(api: web.Client, stay: Stay, deadline: Duration) -> Findings {
   outcome = polling.poll(deadline, timeout => {
     search_id = started else start(api, stay, timeout)
     started = search_id
-    take_in(fetch_news(api, search_id, book.revision, stay, timeout), edit book)
+    take_in(fetch_news(api, search_id, book.last_in_turn, stay, timeout), edit book)
   })
 
   Findings { supplier: :atlas, book, outcome }
@@ -89,7 +89,9 @@ fn take_in(news: News, edit book: Book) -> Progress {
 
   // It's the end only if Atlas says so, in a reply that was all read, and no change is missing.
   claim if succeeds and result is :finished {
-    news.is_done and news.flaw is none and every id: Text { book.last_number(id) <= book.revision }
+    news.is_done
+      and news.flaw is none
+      and every id: Text { book.last_number(id) <= book.last_in_turn }
   }
 
   for at, change in news.changes {

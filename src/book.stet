@@ -6,13 +6,18 @@ import ./offer { Offer }
 // earlier version just as a priced offer does.
 pub type Listing = priced(Offer) | unusable(Text)
 
+// Atlas's book is kept up by numbered changes, and Borealis's by whole lists.
 pub type Book {
-  // The supplier's number for the last news that was taken in with nothing missing before it.
-  pub readonly revision: Size = 0,
   pub readonly listings: Map<Text, Listing> = Map(),
+
+  // The number of the last change that was taken in with none missing before it.
+  pub readonly last_in_turn: Size = 0,
 
   // For each offer that has had a change, the highest number that any of them had.
   last_numbers: Map<Text, Size> = Map(),
+
+  // The revision of the whole list that the listings came from.
+  pub readonly list_revision: Size = 0,
 }
 
 pub fn Book.new() -> Book { Book {} }
@@ -31,8 +36,8 @@ MissedChange is Shown {
 
 // Changes can come in any order, and any number of times.
 pub fn Book.apply(edit self, change: Change) {
-  spec is_in_turn = change.number == old @revision + 1
-  claim @revision == if is_in_turn { change.number } else { old @revision }
+  spec is_in_turn = change.number == old @last_in_turn + 1
+  claim @last_in_turn == if is_in_turn { change.number } else { old @last_in_turn }
 
   // A later change to an offer is taken in, whatever is missing before it.
   claim if change.number > (old self).last_number(change.id) {
@@ -60,7 +65,7 @@ pub fn Book.apply(edit self, change: Change) {
       == max((old self).last_number(id), if id == change.id { change.number } else { 0 })
   }
 
-  if change.number == @revision + 1 { @revision = change.number }
+  if change.number == @last_in_turn + 1 { @last_in_turn = change.number }
 
   // A change has all of the offer's details, so it needn't wait for the ones before it.
   last = @last_number(change.id)
@@ -95,25 +100,25 @@ pub fn Book.last_number(self, id: Str) -> Size { @last_numbers.get(id) else 0 }
 // A change that's missing might be a withdrawal, so the book isn't complete without it.
 pub fn Book.require_no_gap(self) {
   claim if succeeds {
-    every id: Text { @last_number(id) <= @revision }
+    every id: Text { @last_number(id) <= @last_in_turn }
   }
 
-  if @last_numbers.any((_, number) => number > @revision) {
-    fail MissedChange { number: @revision + 1 }
+  if @last_numbers.any((_, number) => number > @last_in_turn) {
+    fail MissedChange { number: @last_in_turn + 1 }
   }
 }
 
 // Takes in a supplier's whole list. Returns false if that's older than what the book has.
 pub fn Book.replace_all(edit self, revision: Size, take listings: Map<Text, Listing>) -> Bool {
-  claim result == (revision >= old @revision)
+  claim result == (revision >= old @list_revision)
   claim if result {
-    @revision == revision and identical(@listings, old listings)
+    @list_revision == revision and identical(@listings, old listings)
   } else {
     identical(self, old self)
   }
 
-  if revision < @revision { return false }
-  @revision = revision
+  if revision < @list_revision { return false }
+  @list_revision = revision
   @listings = listings
   true
 }

@@ -22,8 +22,8 @@ data Snapshot { revision: Size, status: Status, listings: Map<Text, Listing>, fl
 
 pub fn search(api: web.Client, stay: Stay, deadline: Duration) -> Findings {
   // However the polling goes and ends, the offers are just those of the newest list that came.
-  claim every fetch_snapshot returned snapshot { snapshot.revision <= result.book.revision }
-  claim (result.book.revision == 0 and result.book.listings.is_empty())
+  claim every fetch_snapshot returned snapshot { snapshot.revision <= result.book.list_revision }
+  claim (result.book.list_revision == 0 and result.book.listings.is_empty())
     or any fetch_snapshot returned snapshot { is_copy_of(result.book, snapshot) }
 
   // It's only finished if that list is complete, and was all read.
@@ -42,8 +42,8 @@ pub fn search(api: web.Client, stay: Stay, deadline: Duration) -> Findings {
 
 fn take_in(take snapshot: Snapshot, edit book: Book) -> Progress {
   // These hold even when it fails.
-  claim book.revision == max(old book.revision, old snapshot.revision)
-  claim if old snapshot.revision >= old book.revision {
+  claim book.list_revision == max(old book.list_revision, old snapshot.revision)
+  claim if old snapshot.revision >= old book.list_revision {
     is_copy_of(book, old snapshot)
   } else {
     identical(book, old book)
@@ -89,5 +89,5 @@ fn Reply.snapshot(self, stay: Stay) -> Snapshot {
 }
 
 spec fn is_copy_of(book: Book, snapshot: Snapshot) -> Bool {
-  book.revision == snapshot.revision and identical(book.listings, snapshot.listings)
+  book.list_revision == snapshot.revision and identical(book.listings, snapshot.listings)
 }
