@@ -73,9 +73,13 @@ pub fn fetch(
   request: web.Request = web.Request {},
 ) -> List<u8> {
   call = web.Request { ..request, timeout, effect: :reads, max_body: max_reply_bytes }
-  time_left = tasks.deadline_left()
+
+  // A call that's still waiting at the deadline is ended by it. So if the deadline has passed when
+  // the call returns, the supplier was silent for all the time that was left when the call began.
+  // Timing the call would also count whatever delay there was in resuming this task.
+  wait_until_deadline = tasks.deadline_left()
   sent = api.send(path, call)
-  if tasks.is_canceled() and time_left >= worrying_silence { fail Trouble.silent }
+  if tasks.is_canceled() and wait_until_deadline >= worrying_silence { fail Trouble.silent }
 
   match web.verdict(call, sent) {
     :done(response) => response.body
