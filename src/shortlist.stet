@@ -132,7 +132,19 @@ pub proof fn nobody_pays_for_the_dropping(
         and (unconfirmed.has(offer.supplier) or not unconfirmed.has(choice.supplier))
         and choice.price.total <= offer.price.total
         and cancellation.penalty(choice.policy, later) <= cancellation.penalty(offer.policy, later)
-        and (not offer.perks.has(:breakfast) or choice.perks.has(:breakfast))
+        and gives_the_same_stay(choice, offer)
     }
   }
+}
+
+// The guest gets the same room on the same terms, and every perk. Only an unclear room's own offer
+// is sure to be for that room.
+spec fn gives_the_same_stay(choice: Offer, offer: Offer) -> Bool {
+  wanted = offer.room.kind else return choice == offer
+  given = choice.room.kind else return false
+  given.beds == wanted.beds
+    and given.listed_as == wanted.listed_as
+    and (wanted.listed_as is not none or given.meaning == wanted.meaning)
+    and choice.terms == offer.terms
+    and every perk in offer.perks { choice.perks.has(perk) }
 }
