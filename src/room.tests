@@ -1,10 +1,5 @@
-import ./offer { Offer }
-import ./samples { day, king }
-import ./tradeoff
-
-fn same_with_a_king(name: Str, other: Str) -> Bool {
-  Room(name, "1 king bed").is_same_as(Room(other, "King"))
-}
+import ./drawn_rooms { Sketch, Slot, SlotPicks, features, pick, same_with_a_king }
+import ./samples { gains_over }
 
 test "abbreviations, word order and words about the beds don't hide a match" {
   other = each(
@@ -174,152 +169,89 @@ test "a name of nothing but spaces and separators makes a room unclear, whatever
 
 // ## Drawn rooms, whose meaning is known before they're put into words
 
-// Each part of a name has one of these meanings. A "|" separates the ways to word the same one, and
-// a "?" marks those that the program isn't expected to understand.
-const parts: List<List<Text>> = [
-  ["", "Standard|STD", "Superior|sup.", "Deluxe|DLX", "Executive|Exec", "Classic", "?Deluxe+"],
-  [
-    "Room|RM|",
-    "Suite|STE",
-    "Junior Suite|Jr. Ste",
-    "Studio",
-    "?Loft",
-    "?Bed",
-    "?Dormitory",
-    "?Bed in dormitory",
-    "?Room in dormitory",
-  ],
-  ["", "?A", "?B", "?level 1", "?level -1", "?海景"],
-  [
-    "",
-    "Sea View|OCEAN VW|with a seaview|(sea-view)",
-    "City View|w/ city vw",
-    "Garden View",
-    "?Partial Sea View",
-    "?w/o Sea View|?without ocean view",
-    "?with a View",
-  ],
-  ["", "Balcony|w/balcony|and a balcony", "Terrace|& terrace", "?no balcony"],
-  ["", "Smoking", "Non-smoking|NONSMOKING"],
-]
-
-const bed_choices: List<Text> = [
-  "1 king|King bed",
-  "1 queen|one QN",
-  "2 queens|queen + queen",
-  "1 double|a full-size bed",
-  "1 single|SGL",
-  "2 singles|2 x twin beds",
-  "1 king and a sofa bed|Sofabed & KNG|a sofabed, 1 KNG",
-]
-
-// There's one for each part of the name, and the last is for the beds. Each wraps around.
-type Picks = [u8; 7]
-
-fn meanings_of(part: Int) -> List<Text> { parts.get(part) else bed_choices }
-
-fn wording(meanings: Picks, styles: Picks, part: Int) -> Text {
-  choices = meanings_of(part)
-  ways = choices[meanings[part] % choices.size].split('|').list()
-  ways[styles[part] % ways.size]
-}
-
-fn worded(meanings: Picks, styles: Picks, after_view: Str = "") -> Room {
-  var pieces = [0, 1, 2, 3, 4, 5].map(part => wording(meanings, styles, part).replace("?", ""))
-  pieces[3].add(after_view)
-  name = pieces.join(" ")
-
-  // The word "Room" can only be left out if the name has another.
-  Room(if name.is_blank() { "Room" } else { name }, wording(meanings, styles, 6))
-}
-
 test "rooms that differ in any one way are never the same, however they're worded" (
-  meanings: Picks,
-  styles: Picks,
-  other_styles: Picks,
+  meanings: SlotPicks,
+  styles: SlotPicks,
+  other_styles: SlotPicks,
 ) {
-  room = worded(meanings, styles)
+  sketch = Sketch(meanings)
+  room = sketch.worded(styles).room()
   expect room.is_same_as(room)
-  for part in 0..meanings.size {
-    count = meanings_of(part).size
-    for meaning in 0..count {
-      if meaning == meanings[part] % count { continue }
-      var changed = meanings
-      changed[part] = u8(meaning)
-      expect not room.is_same_as(worded(changed, styles))
-      expect not room.is_same_as(worded(changed, other_styles))
-    }
+  for changed in Slot.all.flat_map(slot => sketch.varied(slot)) {
+    expect not room.is_same_as(changed.worded(styles).room())
+    expect not room.is_same_as(changed.worded(other_styles).room())
   }
+}
+
+// With no comma between them, "Sea View Balcony" would describe the balcony.
+fn with_view_set_apart(sketch: Sketch, styles: SlotPicks) -> Room {
+  var wording = sketch.worded(styles)
+  if sketch.meaning(:view) is not :no_view and sketch.meaning(:outdoors) is not :indoors {
+    wording.pieces[Int(Slot.view)].add(",")
+  }
+
+  wording.room()
 }
 
 test "a room that's described in known words is the same, however it's worded" (
-  drawn: Picks,
-  styles: Picks,
-  other_styles: Picks,
+  meanings: SlotPicks,
+  styles: SlotPicks,
+  other_styles: SlotPicks,
 ) {
-  var meanings = drawn
-  for part in 0..meanings.size {
-    if wording(meanings, styles, part).starts_with("?") { meanings[part] = 0 }
+  var sketch = Sketch(meanings)
+  for slot in Slot.all {
+    if sketch.meaning(slot).status is :unknown { sketch = sketch.saying(slot.meanings()[0]) }
   }
 
-  // With no comma, "Sea View Balcony" describes the balcony.
-  comma = if [3, 4].all(part => wording(meanings, styles, part) != "") { "," } else { "" }
-  expect worded(meanings, styles, comma).is_same_as(worded(meanings, other_styles, comma))
-}
-
-fn is_sold_as_different(room: Room, rival: Room) -> Bool {
-  (dear, cheap) = (Offer { ..king("b", 120), room }, Offer { ..king("a", 100), room: rival })
-  tradeoff.of(dear, [cheap], [], day(0))?.gains == [:other_room]
+  expect with_view_set_apart(sketch, styles).is_same_as(with_view_set_apart(sketch, other_styles))
 }
 
 test "a room is sold as different just when it's known to be" (
-  meanings: Picks,
-  styles: Picks,
-  other_styles: Picks,
+  meanings: SlotPicks,
+  styles: SlotPicks,
+  other_styles: SlotPicks,
 ) {
-  room = worded(meanings, styles)
-  reworded = worded(meanings, other_styles)
+  sketch = Sketch(meanings)
+  (room, reworded) = (sketch.worded(styles).room(), sketch.worded(other_styles).room())
   for remark in ["", "(renovated)", "1 bedroom", "- Best Rate", "Standard", "Non-smoking"] {
     same = Room("{reworded.name} {remark}", reworded.bed_description)
-    expect not is_sold_as_different(room, same) and not is_sold_as_different(same, room)
+    expect gains_over(room, same) != [:other_room] and gains_over(same, room) != [:other_room]
   }
 
-  var other_beds = meanings
-  other_beds[6] = u8(meanings[6] % bed_choices.size + 1)
-  expect is_sold_as_different(room, worded(other_beds, other_styles))
-  expect is_sold_as_different(Room("Deluxe, Sea View", "king"), Room("Deluxe", "king"))
+  for other_beds in sketch.varied(:beds) {
+    expect gains_over(room, other_beds.worded(other_styles).room()) == [:other_room]
+  }
+
+  expect gains_over(Room("Deluxe, Sea View", "king"), Room("Deluxe", "king")) == [:other_room]
 }
 
-// Each is the ways to word one feature.
-const feature_wordings: List<List<Text>> = [
-  ["Deluxe", "DLX"],
-  ["Superior", "sup."],
-  ["Junior", "Jr"],
-  ["Suite", "STE"],
-  ["Sea View", "Ocean-view"],
-  ["City View", "city vw"],
-  ["Balcony", "balcony"],
-  ["Non-smoking", "NONSMOKING"],
-]
+// ## A feature that a name gives more than once
 
-data Mention { feature: FeatureNumber, is_reworded: Bool }
-type FeatureNumber = Size where it < 8
+// These pick a feature and the way to word it.
+data Mention { feature: u8, style: u8 }
 type Mentions = List<Mention> where it.size <= 5
 
+fn Mention.is_of_same_feature(self, other: Mention) -> Bool {
+  pick(features(), @feature) == pick(features(), other.feature)
+}
+
 fn mentioning(mentions: [Mention]) -> Room {
-  said = mentions.map(each => feature_wordings[each.feature][if each.is_reworded { 1 } else { 0 }])
+  said = mentions.map(each => pick(pick(features(), each.feature).plain_ways(), each.style))
   Room("Room, {said.join(", ")}", "1 king")
 }
 
 test "rooms are the same just if they have the same features, however often those are given" (
   mentions: Mentions,
-  added: Mention,
+  style: u8,
 ) {
   room = mentioning(mentions)
-  for more in [mentions + mentions.reversed(), mentions + [added], [added] + mentions + [added]] {
-    is_same = more.all(one => mentions.any(each => each.feature == one.feature))
-    expect room.is_same_as(mentioning(more)) == is_same
-    if is_same { expect not is_sold_as_different(mentioning(more), room) }
+  for feature in 0..features().size {
+    added = Mention { feature: u8(feature), style }
+    for more in [mentions + mentions.reversed(), mentions + [added], [added] + mentions + [added]] {
+      is_same = more.all(one => mentions.any(each => each.is_of_same_feature(one)))
+      expect room.is_same_as(mentioning(more)) == is_same
+      if is_same { expect gains_over(mentioning(more), room) != [:other_room] }
+    }
   }
 }
 
@@ -351,11 +283,6 @@ test "a quality means one thing for the room, and another for each part of it" {
 
 // ## A drawn word about one part of a room
 
-const grade_words: List<Text> = ["Standard", "SUP.", "Deluxe", "Premium", "Family", "Accessible"]
-const view_words: List<Text> = ["Sea View", "Ocean-View", "garden vw", "City-VW"]
-const king_beds: List<Text> = ["King Bed", "King-Size Bed", "KNG Bed"]
-const outdoor_words: List<Text> = ["Balcony", "Terrace"]
-
 // These go before and after the words that are added to a name.
 const attachments: List<(Text, Text)> = [
   (" with ", ""),
@@ -370,12 +297,17 @@ const attachments: List<(Text, Text)> = [
   (" (", ")"),
 ]
 
-fn pick(words: [Text], number: u8) -> Text { words[number % words.size] }
+// These pick the words for one of each.
+data PartPicks { grade: u8, view: u8, bed: u8, outdoors: u8 }
+
+fn king_beds() -> List<Text> { drawn_rooms.Meaning.king.plain_ways() }
 
 // Each pair is a word and a part of the room that it can describe.
-fn described_parts(room: Str, picks: Picks) -> List<(Text, Text)> {
-  (grade, view) = (pick(grade_words, picks[0]), pick(view_words, picks[1]))
-  (bed, outdoors) = (pick(king_beds, picks[2]), pick(outdoor_words, picks[3]))
+fn described_parts(room: Str, picks: PartPicks) -> List<(Text, Text)> {
+  grade = pick(Slot.grade.feature_words(), picks.grade)
+  view = pick(Slot.view.feature_words(), picks.view)
+  outdoors = pick(Slot.outdoors.feature_words(), picks.outdoors)
+  bed = pick(king_beds(), picks.bed)
   pairs: List<(Text, Text)> = [(grade, view), (grade, outdoors), (view, outdoors)]
 
   // A name with a second king may mean two beds, which would make the room unclear.
@@ -390,10 +322,14 @@ fn expect_only_about_part(name: Str, room: Str, word: Str, part: Str) {
   }
 }
 
-test "a word before a part is never taken for the room's, however it's punctuated" (picks: Picks) {
+test "a word before a part is never taken for the room's, however it's punctuated" (
+  picks: PartPicks,
+  room_pick: u8,
+  gap_pick: u8,
+) {
   rooms: List<Text> = ["Room", "Suite", "King", "King Room", "Deluxe Room", "Sea View Studio"]
-  room = pick(rooms, picks[4])
-  gap = pick([" ", "-", " - ", ". "], picks[5])
+  room = pick(rooms, room_pick)
+  gap = pick([" ", "-", " - ", ". "], gap_pick)
   for (word, part) in described_parts(room, picks) {
     for (before, after) in attachments {
       expect_only_about_part("{room}{before}{word}{gap}{part}{after}", room, word, part)
@@ -406,15 +342,22 @@ test "a word before a part is never taken for the room's, however it's punctuate
   }
 }
 
-test "a word that's added to a part is never taken for the room's" (picks: Picks) {
-  room = pick(["Room", "Suite", "King Room", "Classic Room", "Lake View Studio"], picks[4])
-  (before, after) = attachments[picks[5] % attachments.size]
+test "a word that's added to a part is never taken for the room's" (
+  picks: PartPicks,
+  room_pick: u8,
+  attachment_pick: u8,
+) {
+  // No drawn word repeats these titles, which would make it the room's.
+  room = pick(["Room", "Suite", "King Room", "Junior Room", "Lake View Studio"], room_pick)
+  (before, after) = pick(attachments, attachment_pick)
   for (word, part) in described_parts(room, picks) {
+    is_view = Slot.view.feature_words().has(word)
+
     // A view that follows a bed, as in "King Bed - Sea View", is the room's.
-    if view_words.has(word) and king_beds.has(part) { continue }
+    if is_view and king_beds().has(part) { continue }
 
     var additions: List<Text> = [" ({word})", " - {word}", " {word}"]
-    if view_words.has(word) { additions.append([" with {word}", " with a {word}"]) }
+    if is_view { additions.append([" with {word}", " with a {word}"]) }
     for added in additions {
       expect_only_about_part("{room}{before}{part}{added}{after}", room, word, part)
     }
@@ -422,11 +365,14 @@ test "a word that's added to a part is never taken for the room's" (picks: Picks
 }
 
 test "a grade and a part that are both the room's match, however they're punctuated" (
-  picks: Picks,
+  grade_pick: u8,
+  bed_pick: u8,
+  part_pick: u8,
+  room_pick: u8,
 ) {
-  (grade, bed) = (pick(grade_words, picks[0]), pick(king_beds, picks[1]))
-  part = pick(view_words + outdoor_words, picks[2])
-  room = pick(["Room", "King Room", "Double Room"], picks[3])
+  (grade, bed) = (pick(Slot.grade.feature_words(), grade_pick), pick(king_beds(), bed_pick))
+  part = pick(Slot.view.feature_words() + Slot.outdoors.feature_words(), part_pick)
+  room = pick(["Room", "King Room", "Double Room"], room_pick)
   for (before, after) in attachments {
     for name in [
       "{grade} {room}{before}{part}{after}",
@@ -528,11 +474,11 @@ test "a room is unclear just when its name lists beds that it doesn't have" (
 // ## Beds that a name repeats
 
 test "a name is judged without the one later part that repeats its beds" (
-  meanings: Picks,
-  styles: Picks,
+  meanings: SlotPicks,
+  styles: SlotPicks,
   actual: Beds,
 ) {
-  pieces = [0, 1, 2, 3, 4, 5].map(part => wording(meanings, styles, part).replace("?", ""))
+  pieces = Sketch(meanings).worded(styles).name_pieces()
   description = phrase(actual, :numbered)
   for repeated in [description, phrase(actual, :abbreviated)] {
     for at in 1..=pieces.size {

@@ -7,6 +7,7 @@ import ./offer { Hotel, Offer }
 import ./price { Price }
 import ./room { Room }
 import ./stay { ChildAge, Stay }
+import ./tradeoff { Advantage }
 
 pub fn date(text: Str) -> time.Date { time.Date.parse(text) else panic("a test's date is valid") }
 
@@ -69,6 +70,12 @@ pub fn king(id: Str, total: Cents) -> Offer {
 pub fn listed(take room: Room, own_name: Text?) -> Room {
   room.list_as(own_name)
   room
+}
+
+// What it buys to pay more for `room` than for `rival`, with all else equal.
+pub fn gains_over(room: Room, rival: Room) -> List<Advantage>? {
+  (dear, cheap) = (Offer { ..king("b", 120), room }, Offer { ..king("a", 100), room: rival })
+  tradeoff.of(dear, [cheap], [], day(0))?.gains
 }
 
 pub fn moment(text: Str) -> Moment { time.parse(text) else panic("a test's time is valid") }

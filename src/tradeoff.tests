@@ -1,7 +1,7 @@
 import ./money { Cents }
 import ./price { Price }
 import ./room { Room }
-import ./samples { day, king, listed, policy }
+import ./samples { day, gains_over, king, listed, policy }
 import ./shortlist
 
 test "the cheapest choice has nothing to be measured against" {
@@ -52,11 +52,6 @@ test "only the same room from another supplier is a fallback for an unconfirmed 
   (supplier, unconfirmed) = each((Supplier.atlas, Supplier.atlas), (:borealis, :borealis))
   with_wifi = Offer { ..dear, supplier, perks: [:wifi] }
   expect of(with_wifi, [cheap], [unconfirmed], day(0))?.gains == [:perk(:wifi)]
-}
-
-fn gains_over(room: Room, rival: Room) -> List<Advantage>? {
-  (dear, cheap) = (Offer { ..king("b", 120), room }, Offer { ..king("a", 100), room: rival })
-  of(dear, [cheap], [], day(0))?.gains
 }
 
 test "listed rooms are the same if their entry and beds are, and otherwise they're different" {
