@@ -1,5 +1,6 @@
 // The tests' one vocabulary for rooms, and drawn rooms whose meaning is known before they're put
 // into words. It's written apart from the program's own vocabulary, so that it can check that.
+import ./bed_words { Bed }
 import ./room { Room }
 
 pub fn same_with_a_king(name: Str, other: Str) -> Bool {
@@ -121,4 +122,32 @@ pub fn Wording.room(self) -> Room {
 
   // The word "Room" can only be left out if the name has another.
   Room(if name.is_blank() { "Room" } else { name }, @pieces[Int(Slot.beds)])
+}
+
+// ## Drawn beds
+
+pub type Beds = List<Bed> where 1 <= it.size <= 4
+
+// The ways to name two singles: "2 single beds", "two x SGL", "single bed and single bed", "2 twin
+// beds" and "two twin-size beds".
+pub type Phrasing = numbered | abbreviated | one_by_one | american | by_size
+
+pub fn phrase(listed: [Bed], phrasing: Phrasing) -> Text {
+  Bed.all
+    .filter(bed => listed.has(bed))
+    .map(bed => {
+      count = listed.count(each => each == bed)
+      short = ["KNG", "QN", "DBL", "SGL", "sofabed", "bunk"][Int(bed)]
+      american = ["king", "queen", "full", "twin", "sofa", "bunk"][Int(bed)]
+      size = ["king-size", "queen-sized", "full-size", "twin-size", "sofa", "bunk"][Int(bed)]
+      noun = if count == 1 { "bed" } else { "beds" }
+      match phrasing {
+        :numbered => "{count} {bed.name} {noun}"
+        :american => "{count} {american} {noun}"
+        :by_size => "{["a", "two", "three", "four"][count - 1]} {size} {noun}"
+        :abbreviated => "{["one", "two", "three", "four"][count - 1]} x {short}"
+        :one_by_one => List.filled(count, "{bed.name} bed").join(" and ")
+      }
+    })
+    .join(" and ")
 }

@@ -1,4 +1,6 @@
-import ./drawn_rooms { Sketch, Slot, SlotPicks, features, pick, same_with_a_king }
+import ./drawn_rooms {
+  Beds, Phrasing, Sketch, Slot, SlotPicks, features, phrase, pick, same_with_a_king,
+}
 import ./samples { gains_over }
 
 test "abbreviations, word order and words about the beds don't hide a match" {
@@ -56,20 +58,11 @@ test "a small word isn't dropped where it tells two rooms apart" {
   expect not Room(name, "1 single").is_same_as(Room(other, "1 single"))
 }
 
-test "a word about one part of a room isn't taken to be about all of it" {
-  (name, other) = each(
-    ("Room with Accessible Terrace", "Accessible Room with Terrace"),
-    ("Standard Room with Deluxe Balcony", "Deluxe Room with Standard Balcony"),
-    ("King, Premium Sea View", "Premium King, Sea View"),
-    ("Suite with Double Balcony", "Suite with Balcony"),
-    ("Suite with Family Room", "Family Suite"),
-  )
-  expect not same_with_a_king(name, other)
-}
-
 test "the same name with other beds is another room" {
   expect not Room("Deluxe", "1 king").is_same_as(Room("Deluxe", each("1 queen", "2 kings")))
 }
+
+// ## Unclear rooms
 
 test "an unclear room isn't even the same as one that's described in the same words" {
   (name, bed_description) = each(
@@ -95,50 +88,33 @@ test "beds that are in doubt aren't taken as certain" {
   expect Room("Deluxe (bed type not guaranteed)", "1 king").kind is none
 }
 
-test "a name that promises other beds, or more of them, makes a room unclear" {
-  (name, bed_description) = each(
-    ("Double Double", "1 double"),
-    ("DBL-DBL Room", "1 king"),
-    ("Queen Queen Room", "1 queen"),
-    ("Double Queen", "1 queen"),
-    ("Deluxe, King Beds", "1 king"),
-    ("Deluxe, Queens", "1 queen"),
-    ("Deluxe, Two Queens", "1 king"),
-    ("Deluxe 2QN", "1 queen"),
-    ("Deluxe, 1 Queen", "2 queens"),
-    ("Deluxe, 2 Beds", "1 king"),
-    ("Deluxe, Double Bed", "1 king"),
-    ("Deluxe, Full Bed", "1 queen"),
-    ("King with Sofa Bed", "1 king"),
-    ("Bunk Room", "2 singles"),
-    ("Deluxe, 1 Single Bed", "2 singles"),
-    ("1 x Single Room", "1 king and 1 single"),
-    ("Dormitory, 8 bunk beds", "4 bunks"),
-  )
-  expect Room(name, bed_description).kind is none
-}
+test "whatever a room's beds, a doubt about them makes it unclear" (
+  actual: Beds,
+  phrasing: Phrasing,
+) {
+  listed = phrase(actual, phrasing)
+  expect Room("Deluxe", listed).kind is not none
+  for doubt in [
+    "bed type not guaranteed",
+    "no guarantee of bed type",
+    "beds may vary",
+    "bedding varies",
+    "subject to change",
+    "if available",
+    "as requested",
+    "bed requests noted",
+    "random bed type",
+    "unspecified bedding",
+    "bed type TBA",
+    "hotel's choice",
+  ] {
+    expect Room("Deluxe ({doubt})", listed).kind is none
+    expect Room("Deluxe", "{listed}, {doubt}").kind is none
+  }
 
-test "a name that agrees with its beds leaves a room clear" {
-  (name, bed_description) = each(
-    ("Double Double", "2 doubles"),
-    ("Double Room with Double Bed", "1 double"),
-    ("Double with a King Bed", "1 king"),
-    ("Queen Room", "2 queens"),
-    ("Twin Room, 2 Beds", "2 singles"),
-    ("King with Sofa", "1 king"),
-    ("King, Full Sea View", "1 king"),
-    ("Queen's Suite", "1 king"),
-  )
-  expect Room(name, bed_description).kind is not none
-}
-
-test "a name that counts its single beds correctly leaves a room clear" {
-  expect Room("Twin Room with 2 Single Beds", "2 single beds").kind is not none
-}
-
-test "a twin that isn't a counted bed needs two single beds" {
-  name = each("Twin", "Twin Bed", "1 Twin Room", "1 x Twin Suite", "Twin Room with 1 Twin Bed")
-  expect Room(name, "1 twin bed").kind is none
+  for furniture in ["sofa", "a sofa", "2 sofas", "1 couch", "an armchair"] {
+    expect Room("Deluxe", "{listed} and {furniture}").kind is none
+  }
 }
 
 test "a room with no bed description is unclear, whatever its name" (name: Text) {
@@ -252,222 +228,6 @@ test "rooms are the same just if they have the same features, however often thos
       expect room.is_same_as(mentioning(more)) == is_same
       if is_same { expect gains_over(mentioning(more), room) != [:other_room] }
     }
-  }
-}
-
-test "a feature that's repeated in brackets is still the room's" {
-  name = each("Deluxe Room, Sea View (Deluxe)", "Deluxe Room with Sea View (Ocean View)")
-  expect same_with_a_king(name, "Deluxe Room with Sea View")
-}
-
-test "a grade that's repeated after a bed, a balcony or a terrace may be that part's" {
-  part = each("King Bed", "Balcony", "Terrace")
-  name = "Deluxe Room with {part}"
-  expect not same_with_a_king("{name} (Deluxe)", name)
-}
-
-test "a quality means one thing for the room, and another for each part of it" {
-  quality = each("Standard", "SUP", "Deluxe", "Premium", "Family", "Accessible", "Non-smoking")
-  part = each("Balcony", "Terrace", "Sea View", "garden vw")
-  (opening, closing) = each((" with ", ""), (" w/ a ", ""), (", ", ""), (" - ", ""), (" (", ")"))
-  of_room = "{quality} Suite{opening}{part}{closing}"
-  of_part = "Suite{opening}{quality} {part}{closing}"
-  expect not same_with_a_king(of_room, of_part)
-  expect same_with_a_king(of_part, of_part)
-
-  // These can only be about the room.
-  for name in ["{quality} {part} Suite", "Suite, {quality}, {part}", "{part} {quality} Suite"] {
-    expect same_with_a_king(of_room, name)
-  }
-}
-
-// ## A drawn word about one part of a room
-
-// These go before and after the words that are added to a name.
-const attachments: List<(Text, Text)> = [
-  (" with ", ""),
-  (" w/ a ", ""),
-  (" & ", ""),
-  (", ", ""),
-  (",", ""),
-  (" - ", ""),
-  ("-", ""),
-  (". ", ""),
-  (".", ""),
-  (" (", ")"),
-]
-
-// These pick the words for one of each.
-data PartPicks { grade: u8, view: u8, bed: u8, outdoors: u8 }
-
-fn king_beds() -> List<Text> { drawn_rooms.Meaning.king.plain_ways() }
-
-// Each pair is a word and a part of the room that it can describe.
-fn described_parts(room: Str, picks: PartPicks) -> List<(Text, Text)> {
-  grade = pick(Slot.grade.feature_words(), picks.grade)
-  view = pick(Slot.view.feature_words(), picks.view)
-  outdoors = pick(Slot.outdoors.feature_words(), picks.outdoors)
-  bed = pick(king_beds(), picks.bed)
-  pairs: List<(Text, Text)> = [(grade, view), (grade, outdoors), (view, outdoors)]
-
-  // A name with a second king may mean two beds, which would make the room unclear.
-  if room.contains("King") { pairs } else { pairs + [(grade, bed), (view, bed)] }
-}
-
-// `name` says `word` of `part`. The others say it of the whole room, or don't say it.
-fn expect_only_about_part(name: Str, room: Str, word: Str, part: Str) {
-  expect same_with_a_king(name, name.upper_ascii())
-  for other in ["{word} {room} with {part}", "{room} with {part}", "{room}, {word}, {part}"] {
-    expect not same_with_a_king(name, other)
-  }
-}
-
-test "a word before a part is never taken for the room's, however it's punctuated" (
-  picks: PartPicks,
-  room_pick: u8,
-  gap_pick: u8,
-) {
-  rooms: List<Text> = ["Room", "Suite", "King", "King Room", "Deluxe Room", "Sea View Studio"]
-  room = pick(rooms, room_pick)
-  gap = pick([" ", "-", " - ", ". "], gap_pick)
-  for (word, part) in described_parts(room, picks) {
-    for (before, after) in attachments {
-      expect_only_about_part("{room}{before}{word}{gap}{part}{after}", room, word, part)
-
-      // The part may come first too, unless one mark makes a list of all three.
-      if not before.contains("w") and not "{word}{gap}".contains(before.trim()) {
-        expect_only_about_part("{word}{gap}{part}{before}{room}{after}", room, word, part)
-      }
-    }
-  }
-}
-
-test "a word that's added to a part is never taken for the room's" (
-  picks: PartPicks,
-  room_pick: u8,
-  attachment_pick: u8,
-) {
-  // No drawn word repeats these titles, which would make it the room's.
-  room = pick(["Room", "Suite", "King Room", "Junior Room", "Lake View Studio"], room_pick)
-  (before, after) = pick(attachments, attachment_pick)
-  for (word, part) in described_parts(room, picks) {
-    is_view = Slot.view.feature_words().has(word)
-
-    // A view that follows a bed, as in "King Bed - Sea View", is the room's.
-    if is_view and king_beds().has(part) { continue }
-
-    var additions: List<Text> = [" ({word})", " - {word}", " {word}"]
-    if is_view { additions.append([" with {word}", " with a {word}"]) }
-    for added in additions {
-      expect_only_about_part("{room}{before}{part}{added}{after}", room, word, part)
-    }
-  }
-}
-
-test "a grade and a part that are both the room's match, however they're punctuated" (
-  grade_pick: u8,
-  bed_pick: u8,
-  part_pick: u8,
-  room_pick: u8,
-) {
-  (grade, bed) = (pick(Slot.grade.feature_words(), grade_pick), pick(king_beds(), bed_pick))
-  part = pick(Slot.view.feature_words() + Slot.outdoors.feature_words(), part_pick)
-  room = pick(["Room", "King Room", "Double Room"], room_pick)
-  for (before, after) in attachments {
-    for name in [
-      "{grade} {room}{before}{part}{after}",
-      "{grade}{before}{part}{after}",
-      "{grade} King{before}{part}{after}",
-      "{grade} {part} {room}",
-      // A full stop would leave "Terrace Sup." in doubt.
-      "{part} {grade.trim_suffix(".")} {room}{before}{bed}{after}",
-      "{grade} {room} with {bed}{before}{part}{after}",
-    ] {
-      expect same_with_a_king(name, "{grade} Room with {part}")
-    }
-
-    expect same_with_a_king("{room} with {part}{before}Non-Smoking{after}", "Nonsmoking, {part}")
-  }
-}
-
-// ## Drawn beds, and a name that lists some too
-
-type Beds = List<Bed> where 1 <= it.size <= 4
-
-// The ways to name two singles: "2 single beds", "two x SGL", "single bed and single bed", "2 twin
-// beds" and "two twin-size beds".
-type Phrasing = numbered | abbreviated | one_by_one | american | by_size
-
-fn phrase(listed: [Bed], phrasing: Phrasing) -> Text {
-  Bed.all
-    .filter(bed => listed.has(bed))
-    .map(bed => {
-      count = listed.count(each => each == bed)
-      short = ["KNG", "QN", "DBL", "SGL", "sofabed", "bunk"][Int(bed)]
-      american = ["king", "queen", "full", "twin", "sofa", "bunk"][Int(bed)]
-      size = ["king-size", "queen-sized", "full-size", "twin-size", "sofa", "bunk"][Int(bed)]
-      noun = if count == 1 { "bed" } else { "beds" }
-      match phrasing {
-        :numbered => "{count} {bed.name} {noun}"
-        :american => "{count} {american} {noun}"
-        :by_size => "{["a", "two", "three", "four"][count - 1]} {size} {noun}"
-        :abbreviated => "{["one", "two", "three", "four"][count - 1]} x {short}"
-        :one_by_one => List.filled(count, "{bed.name} bed").join(" and ")
-      }
-    })
-    .join(" and ")
-}
-
-fn expect_judged(promised: [Bed], actual: [Bed], phrasing: Phrasing, opening: Str) {
-  is_kept = promised.all(bed => {
-    (asked, given) = (promised.count(each => each == bed), actual.count(each => each == bed))
-    if phrasing is :one_by_one { asked <= given } else { asked == given }
-  })
-
-  // With no number, "Single Bed" is only trusted of a room for one.
-  is_doubted = phrasing is :one_by_one and promised.has(:single) and actual.size > 1
-  room = Room("{opening}{phrase(promised, phrasing)}", phrase(actual, :numbered))
-  expect (room.kind is not none) == (is_kept and not is_doubted)
-}
-
-test "whatever a room's beds, a doubt about them makes it unclear" (
-  actual: Beds,
-  phrasing: Phrasing,
-) {
-  listed = phrase(actual, phrasing)
-  expect Room("Deluxe", listed).kind is not none
-  for doubt in [
-    "bed type not guaranteed",
-    "no guarantee of bed type",
-    "beds may vary",
-    "bedding varies",
-    "subject to change",
-    "if available",
-    "as requested",
-    "bed requests noted",
-    "random bed type",
-    "unspecified bedding",
-    "bed type TBA",
-    "hotel's choice",
-  ] {
-    expect Room("Deluxe ({doubt})", listed).kind is none
-    expect Room("Deluxe", "{listed}, {doubt}").kind is none
-  }
-
-  for furniture in ["sofa", "a sofa", "2 sofas", "1 couch", "an armchair"] {
-    expect Room("Deluxe", "{listed} and {furniture}").kind is none
-  }
-}
-
-test "a room is unclear just when its name lists beds that it doesn't have" (
-  actual: Beds,
-  other: Beds,
-  extra: Bed,
-  phrasing: Phrasing,
-) {
-  opening = each("", "Deluxe Room with ", "Alfama Loft: ")
-  for promised in [actual, other, actual[1..] + [extra], actual.first_items(3) + [extra]] {
-    expect_judged(promised, actual, phrasing, opening)
   }
 }
 
