@@ -1,17 +1,9 @@
 #!/usr/bin/env python3
 # A reply that takes long to read mustn't hold up the deadline or the other supplier. This needs the
 # built program, since work takes no time on a test's clock.
-import os
-import pathlib
-import sys
-import time
-
-sys.dont_write_bytecode = True
-sys.path.insert(0, str(pathlib.Path(__file__).resolve().parent.parent / "demo"))
-import suppliers
+from harness import excerpt, search, suppliers
 
 DEADLINE, SLACK = 4, 3
-COMMAND = [os.environ["PROGRAM"], *f"Lisbon --check-in 2035-06-10 --check-out 2035-06-13 --deadline {DEADLINE}s".split()]
 
 
 def atlas(count, extras):
@@ -27,11 +19,9 @@ def borealis(count, extras):
 
 
 def check(changes, lists, *expected):
-    start = time.monotonic()
-    result = suppliers.run(COMMAND, changes, lists, int(os.environ["PORT"]), capture_output=True, text=True)
-    took = time.monotonic() - start
+    result, took = search(changes, lists, "--deadline", f"{DEADLINE}s")
     assert took < DEADLINE + SLACK, f"it took {took:.0f} s, with a deadline of {DEADLINE} s"
-    assert all(text in result.stdout for text in expected), result.stdout[:500] + result.stderr
+    assert all(text in result.stdout for text in expected), excerpt(result)
 
 
 # The work is either all in one offer, or spread over many. The sound supplier has its offer ready

@@ -1,13 +1,6 @@
 #!/usr/bin/env python3
 # Runs the built program over real sockets, on replies close to the 64 MiB that it accepts.
-import os
-import pathlib
-import sys
-import time
-
-sys.dont_write_bytecode = True
-sys.path.insert(0, str(pathlib.Path(__file__).resolve().parent.parent / "demo"))
-import suppliers
+from harness import excerpt, search, suppliers
 
 HOTELS, ROOMS = 1000, 100
 PENALTIES = {"type": "schedule", "penalties": [{"from": "2035-06-08T17:00:00Z", "cents": 10000}]}
@@ -25,11 +18,9 @@ properties = [
     for hotel in range(HOTELS)
 ]
 
-command = [os.environ["PROGRAM"], *"Lisbon --check-in 2035-06-10 --check-out 2035-06-13 --deadline 2m".split()]
-start = time.monotonic()
-result = suppliers.run(command, [changes], [properties], int(os.environ["PORT"]), capture_output=True, text=True)
-print(f"{2 * HOTELS * ROOMS} offers took {time.monotonic() - start:.1f} s")
+result, took = search([changes], [properties], "--deadline", "2m")
+print(f"{2 * HOTELS * ROOMS} offers took {took:.1f} s")
 
-assert result.returncode == 0, result.stdout[:500] + result.stderr
+assert result.returncode == 0, excerpt(result)
 assert f"Worth a look: {HOTELS * ROOMS:,} of {2 * HOTELS * ROOMS:,} offers." in result.stdout
 assert result.stdout.count(". EUR 341.99 ") == result.stdout.count(". EUR 342.00 ") == HOTELS * ROOMS // 2

@@ -3,19 +3,14 @@
 # It counts processor time, so that other work on the machine doesn't decide the result.
 import json
 import os
-import pathlib
-import sys
 import tempfile
 
-sys.dont_write_bytecode = True
-sys.path.insert(0, str(pathlib.Path(__file__).resolve().parent.parent / "demo"))
-import suppliers
+from harness import excerpt, search, suppliers
 
 ROOMS, OFFERED = 50_000, range(0, 50_000, 50)
-COMMAND = [os.environ["PROGRAM"], *"Lisbon --check-in 2035-06-10 --check-out 2035-06-13".split()]
 
 
-def search(hotels, *options):
+def measure(hotels, *options):
     changes = [suppliers.atlas_offer(f"a{n}", f"LOFT {n}", "King", "RO", 100, [], (f"H{n % hotels}", "Inn")) for n in OFFERED]
     rates = {}
     for n in OFFERED:
@@ -24,9 +19,9 @@ def search(hotels, *options):
     properties = [{"code": code, "name": "Inn", "rates": rates[code]} for code in rates]
 
     before = os.times()
-    result = suppliers.run([*COMMAND, *options], [changes], [properties], int(os.environ["PORT"]), capture_output=True, text=True)
+    result, _ = search([changes], [properties], *options)
     after = os.times()
-    assert result.returncode == 0, result.stdout[:500] + result.stderr
+    assert result.returncode == 0, excerpt(result)
     return result.stdout, after.children_user + after.children_system - before.children_user - before.children_system
 
 
@@ -37,8 +32,8 @@ for hotels in [1, 1000, ROOMS]:
             for n in range(ROOMS)
         ], file)
         file.flush()
-        _, without_list = search(hotels)
-        text, with_list = search(hotels, "--rooms", file.name)
+        _, without_list = measure(hotels)
+        text, with_list = measure(hotels, "--rooms", file.name)
 
     print(f"{ROOMS} rooms at {hotels} hotels added {with_list - without_list:.2f} s")
     assert with_list - without_list < 1
