@@ -84,13 +84,14 @@ table spelled_out(word: Str) -> Str {
   else                     => bed_words.abbreviated_in_name(word)?.name else word
 }
 
-// The ways to read the name's punctuation, each as its words with an "and" wherever they're
-// separated. A comma always separates them. Another mark may or may not, so there's one more
-// reading for each kind that the name has.
-pub fn SplitName.readings(self) -> List<List<Text>> {
-  separators
-    .filter(mark => mark == "," or @gaps.any(gap => gap.contains(mark)))
-    .map(mark => @separated_by(mark))
+// Whether `holds` is true of any way to read the name's punctuation. A reading is the words, with
+// an "and" wherever they're separated. A comma always separates them. Another mark may or may not,
+// so there's one more reading for each kind that the name has.
+pub fn SplitName.any_reading(self, holds: fn([Text]) -> Bool) -> Bool {
+  separators.any(mark => {
+    is_reading = mark == "," or @gaps.any(gap => gap.contains(mark))
+    is_reading and holds(@separated_by(mark))
+  })
 }
 
 fn SplitName.separated_by(self, mark: Str) -> List<Text> {

@@ -4,7 +4,7 @@ import ./name_phrases { Phrase, Sense }
 import ./name_words { SplitName }
 
 pub fn describes_a_part(name: SplitName) -> Bool {
-  name.readings().any(words => {
+  name.any_reading(words => {
     // Neither an "a" nor a repeat keeps two words apart.
     var phrases = name_phrases.read(words).filter(phrase => phrase.sense is not :article)
     phrases.dedup()
