@@ -77,7 +77,7 @@ passes. The top of the output says how each supplier's search ended, and so does
 
 The cheapest hotel comes first, and so does each hotel's cheapest choice. A choice begins with its total,
 the room's name, and the supplier and id of the offer. The total is all that you will pay, including the
-children, the taxes and what the hotel collects. The lines below it appear where they apply.
+children, the taxes and what the hotel collects. These lines follow in this order, where they apply.
 
 | Line | What it tells you |
 |-|-|
@@ -229,8 +229,8 @@ rule out a crash or a hang.
 - An offer is dropped only for a kept one that has the same hotel, beds, room and terms, costs no more,
   includes no less, and is no costlier to cancel from now on. Penalties are compared as amounts here, even
   if both offers are non-refundable.
-- Two rooms count as the same if both are listed under one name of yours. If neither is listed, their
-  names must have been read as the same features, or as the same words.
+- Two rooms with the same beds count as the same if both are listed under one name of yours. If neither is
+  listed, their names must have been read as the same features, or as the same words.
 - No choice is at least as good as another in all those ways, unless it is unconfirmed and the two are
   from different suppliers.
 - An offer is never dropped for the other supplier's unconfirmed one. A supplier is unconfirmed exactly
