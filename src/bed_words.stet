@@ -4,8 +4,8 @@ pub type Bed = king | queen | double | single | sofa | bunk
 
 // The last four columns are about a room's name:
 // - `names_room`: the word can be a type of room, as in "Deluxe Twin".
-// - `takes_size` and `takes_bed`: a "Size" or a "Bed" after it adds nothing. Any other is an
-//   unknown word, since a "Single Bed" can be one bed in a shared room.
+// - `takes_size` and `takes_bed`: a "Size" or a "Bed" after it adds nothing. Where it's false, that
+//   word is unknown, since a "Single Bed" can be one bed in a shared room.
 // - `fits_others`: it can describe other things too, as in "Double Balcony".
 pub table BedWord | bed: Bed | names_room: Bool | takes_size: Bool | takes_bed: Bool
     | fits_others: Bool {
